@@ -1,0 +1,20 @@
+# Notes
+
+## Open questions about the spec
+- **From where is a road seen?** The spec says "on reaching" it. Here that's any place from which
+  it can be driven: both ends of a two-way road, and only the entrance of a one-way road.
+- **Is the penalty instead of what's been driven, or on top?** Here it's on top, and the traveler
+  may give up anywhere, even at the start and even when a way is still open.
+- **Are chances of 0 and 1 part of "every combination"?** Here they're known from the start. Such a
+  road is never looked at, and a case that can't happen doesn't count toward the worst case.
+
+## Rules that must always hold
+1. The plan never depends on whether a road is closed until I've stood where I can see it.
+2. The plan never sends me down a closed road.
+3. Whichever roads are closed, I end at my destination or am told to give up.
+4. The expected cost is exactly the sum of each branch's cost times its chance.
+5. No trip costs more than the worst case, and the worst case can really happen.
+6. No other plan has a lower expected cost.
+
+## Other rules
+- A road stays open or closed for the whole trip, in both directions. Looking at it is free.
