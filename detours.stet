@@ -2,6 +2,19 @@
 
 pub module
 
+import ./check
 import ./fraction
+import ./tree
+import ./trip
 
+pub type Chance = trip.Chance
+pub type Road = trip.Road
+pub type Penalty = trip.Penalty
+pub type Trip = trip.Trip
+
+pub type Tree = tree.Tree
+pub type Next = tree.Next
+pub type Look = tree.Look
+pub type Sighting = tree.Sighting
+pub type Flaw = check.Flaw
 pub type Fraction = fraction.Fraction

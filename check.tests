@@ -1,0 +1,47 @@
+import ./samples { arrive, climb, give_up, look, mountain, pass, try_the_pass, valley }
+import ./trip { Chance }
+
+fn flaw(tree: Tree, trip: Trip = mountain()) -> Flaw? {
+  check(trip, tree, trip.start, []) catch e { return e }
+  none
+}
+
+test "safe trees are accepted" {
+  expect flaw(each(try_the_pass(), arrive([valley]), give_up())) is none
+  expect flaw(arrive([climb, pass]), mountain(Chance.percent(0))) is none
+}
+
+test "a road is only driven once it's known to be open" {
+  expect flaw(arrive([climb, pass])) == :may_be_closed(pass)
+  expect flaw(look([climb], pass, give_up(), arrive([pass]))) == :may_be_closed(pass)
+  expect flaw(arrive([climb, pass]), mountain(Chance.percent(100))) == :may_be_closed(pass)
+}
+
+test "a road can't be seen or driven from afar" {
+  expect flaw(look([], pass, arrive([climb, pass]), arrive([valley]))) == :out_of_reach(pass)
+  expect flaw(arrive([valley, climb])) == :out_of_reach(climb)
+}
+
+test "a one-way road can't be seen or driven from its exit" {
+  var trip = mountain()
+  trip.roads[climb].is_one_way = true
+  trip.roads[pass].is_one_way = true
+  expect flaw(try_the_pass(), trip) == :out_of_reach(climb)
+  expect flaw(look([valley], pass, arrive([]), arrive([])), trip) == :out_of_reach(pass)
+}
+
+test "a tree can't arrive anywhere but at the destination" {
+  expect flaw(look([climb], pass, arrive([pass]), arrive([]))) == :stops_short("Gate")
+}
+
+test "a look has to be able to go either way" {
+  again = look([], pass, arrive([pass]), give_up())
+  expect flaw(look([climb], pass, again, give_up())) == :already_known(pass)
+  expect flaw(try_the_pass(), mountain(Chance.percent(each(0, 100)))) == :already_known(pass)
+}
+
+test "a road has to exist" {
+  number = each(-1, 3)
+  expect flaw(arrive([number])) == :no_such_road(number)
+  expect flaw(look([], number, give_up(), give_up())) == :no_such_road(number)
+}
