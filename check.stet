@@ -1,7 +1,11 @@
-// Decides whether a tree is safe to follow, whoever made it.
+// Decides whether a tree is safe to follow, whoever made it, and lists its branches.
 
-import ./rules { agrees, can_happen, end_of, is_safe }
-import ./tree { Sighting, Tree }
+import ./fraction { Fraction, same_value }
+import ./rules {
+  agrees, are_independent, can_happen, chance_of, cost_of, end_of, ending_of, has_right_chance,
+  is_safe, route_cost,
+}
+import ./tree { Branch, Ending, Sighting, Tree }
 import ./trip { Road, Trip }
 
 // Why a tree was refused. Each number is a road's.
@@ -25,8 +29,16 @@ pub Flaw is Shown {
   }
 }
 
-// Checks the part of a tree that a traveler reaches at `start`, having seen what's in `seen`.
-internal fn check(trip: Trip, tree: Tree, start: Str, seen: [Sighting]) fails Flaw {
+// Checks a tree, and returns its branches, with the open side of each look first.
+internal fn branches_of(trip: Trip, tree: Tree) -> List<Branch> fails Flaw {
+  branches_from(trip, tree, trip.start, [], 0)
+}
+
+// Does that for the part of a tree that a traveler reaches at `start`, having seen what's in `seen`
+// and paid `spent`.
+fn branches_from(trip: Trip, tree: Tree, start: Str, seen: [Sighting], spent: Int) -> List<Branch>
+    fails Flaw {
+  proved require are_independent(trip.roads, seen)
   claim if succeeds {
     every closed: Set<Int> {
       if can_happen(trip.roads, closed) and agrees(seen, closed) {
@@ -35,22 +47,54 @@ internal fn check(trip: Trip, tree: Tree, start: Str, seen: [Sighting]) fails Fl
     }
   }
 
-  here = check_route(trip.roads, tree.route, start, seen)
-  match tree.then {
-    :arrive => if here != trip.destination { fail Flaw.stops_short(here) }
-    :give_up => {}
-    :look(look) => {
-      road = trip.roads.get(look.road) else fail Flaw.no_such_road(look.road)
-      if road.leads_from(here) is none { fail Flaw.out_of_reach(look.road) }
-
-      // One side of such a look could never happen, and would still count toward the worst case.
-      if not road.is_uncertain() or seen.any(sighting => sighting.road == look.road) {
-        fail Flaw.already_known(look.road)
-      }
-
-      check(trip, look.if_open, here, seen + [Sighting { road: look.road, is_closed: false }])
-      check(trip, look.if_closed, here, seen + [Sighting { road: look.road, is_closed: true }])
+  claim if succeeds {
+    every closed: Set<Int> {
+      result.count(branch => agrees(branch.sightings, closed)) == Int(agrees(seen, closed))
     }
+  }
+
+  claim if succeeds {
+    every closed: Set<Int> {
+      every branch in result {
+        if agrees(branch.sightings, closed) {
+          agrees(seen, closed)
+            and branch.cost == spent + cost_of(trip, tree, closed)
+            and branch.ending == ending_of(tree, closed)
+        }
+      }
+    }
+  }
+
+  claim if succeeds {
+    every branch in result { has_right_chance(trip.roads, branch) }
+  }
+
+  here = check_route(trip.roads, tree.route, start, seen)
+  cost = spent + add_costs(trip.roads, tree.route)
+  match tree.then {
+    :arrive => {
+      if here != trip.destination { fail Flaw.stops_short(here) }
+      [leaf(trip.roads, seen, cost, :arrived)]
+    }
+    :give_up => [leaf(trip.roads, seen, cost + trip.penalty, :gave_up)]
+    :look(look) => {
+      check_look(trip.roads, look.road, here, seen)
+      seen_open = seen + [Sighting { road: look.road, is_closed: false }]
+      seen_closed = seen + [Sighting { road: look.road, is_closed: true }]
+      if_open = branches_from(trip, look.if_open, here, seen_open, cost)
+      if_closed = branches_from(trip, look.if_closed, here, seen_closed, cost)
+      if_open + if_closed
+    }
+  }
+}
+
+fn check_look(roads: [Road], number: Int, here: Str, seen: [Sighting]) fails Flaw {
+  road = roads.get(number) else fail Flaw.no_such_road(number)
+  if road.leads_from(here) is none { fail Flaw.out_of_reach(number) }
+
+  // One side of such a look could never happen, and would still count toward the worst case.
+  if not road.is_uncertain() or seen.any(sighting => sighting.road == number) {
+    fail Flaw.already_known(number)
   }
 }
 
@@ -76,4 +120,27 @@ fn check_route(roads: [Road], route: [Int], start: Str, seen: [Sighting]) -> Str
 fn is_known_open(roads: [Road], number: Int, seen: [Sighting]) -> Bool {
   road = roads.get(number) else return false
   road.is_always_open() or seen.has(Sighting { road: number, is_closed: false })
+}
+
+fn add_costs(roads: [Road], route: [Int]) -> Int {
+  claim result == route_cost(roads, route)
+
+  route.sum(number => Int(roads[number].cost))
+}
+
+fn leaf(roads: [Road], seen: [Sighting], cost: Int, ending: Ending) -> Branch {
+  proved require are_independent(roads, seen)
+  claim result.sightings == seen and result.cost == cost and result.ending == ending
+  claim has_right_chance(roads, result)
+
+  var chance = Fraction.of(1)
+  for at, sighting in seen {
+    invariant same_value(chance.ratio(), chance_of(roads, seen[..at]))
+
+    closure = roads[sighting.road].closure
+    times = if sighting.is_closed { closure.times } else { closure.out_of - closure.times }
+    chance = chance.mul(Fraction.of(times, closure.out_of))
+  }
+
+  Branch { sightings: seen, chance, cost, ending }
 }

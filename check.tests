@@ -2,7 +2,7 @@ import ./samples { arrive, climb, give_up, look, mountain, pass, try_the_pass, v
 import ./trip { Chance }
 
 fn flaw(tree: Tree, trip: Trip = mountain()) -> Flaw? {
-  check(trip, tree, trip.start, []) catch e { return e }
+  _ = branches_of(trip, tree) catch e { return e }
   none
 }
 
@@ -44,4 +44,21 @@ test "a road has to exist" {
   number = each(-1, 3)
   expect flaw(arrive([number])) == :no_such_road(number)
   expect flaw(look([], number, give_up(), give_up())) == :no_such_road(number)
+}
+
+test "a tree has a branch for each leaf" {
+  expect branches_of(mountain(), look([climb], pass, arrive([pass]), give_up())) == [
+    Branch {
+      sightings: [Sighting { road: pass, is_closed: false }],
+      chance: Fraction.of(3, 4),
+      cost: 20,
+      ending: :arrived,
+    },
+    Branch {
+      sightings: [Sighting { road: pass, is_closed: true }],
+      chance: Fraction.of(1, 4),
+      cost: 1010,
+      ending: :gave_up,
+    },
+  ]
 }

@@ -16,5 +16,7 @@ pub type Tree = tree.Tree
 pub type Next = tree.Next
 pub type Look = tree.Look
 pub type Sighting = tree.Sighting
+pub type Ending = tree.Ending
+pub type Branch = tree.Branch
 pub type Flaw = check.Flaw
 pub type Fraction = fraction.Fraction

@@ -1,7 +1,8 @@
 // The terms that the claims use. They describe a traveler who follows a tree on a day when the
 // roads in `closed` are shut, and they call none of the code that they judge.
 
-import ./tree { Sighting, Tree }
+import ./fraction { Ratio, ratio_product, same_value }
+import ./tree { Branch, Ending, Sighting, Tree }
 import ./trip { Road, Trip }
 
 // No road is closed that has no chance of it.
@@ -42,4 +43,50 @@ internal spec fn is_safe(trip: Trip, tree: Tree, start: Str, closed: Set<Int>) -
     :look(look) if closed.has(look.road) => is_safe(trip, look.if_closed, here, closed)
     :look(look) => is_safe(trip, look.if_open, here, closed)
   }
+}
+
+internal spec fn route_cost(roads: [Road], route: [Int]) -> Int {
+  route.sum(number => Int(roads.get(number)?.cost else 0))
+}
+
+// What the traveler pays in all.
+internal spec fn cost_of(trip: Trip, tree: Tree, closed: Set<Int>) -> Int {
+  route_cost(trip.roads, tree.route) + match tree.then {
+    :arrive => 0
+    :give_up => trip.penalty
+    :look(look) if closed.has(look.road) => cost_of(trip, look.if_closed, closed)
+    :look(look) => cost_of(trip, look.if_open, closed)
+  }
+}
+
+internal spec fn ending_of(tree: Tree, closed: Set<Int>) -> Ending {
+  match tree.then {
+    :arrive => :arrived
+    :give_up => :gave_up
+    :look(look) if closed.has(look.road) => ending_of(look.if_closed, closed)
+    :look(look) => ending_of(look.if_open, closed)
+  }
+}
+
+// The sightings are of different roads, each of which could be either open or closed.
+internal spec fn are_independent(roads: [Road], sightings: [Sighting]) -> Bool {
+  every at, sighting in sightings {
+    roads.get(sighting.road) is some(road)
+      and 0 < road.closure.times < road.closure.out_of
+      and every earlier in 0..at { sightings[earlier].road != sighting.road }
+  }
+}
+
+// The chance of making all of these sightings, if they're independent.
+internal spec fn chance_of(roads: [Road], sightings: [Sighting]) -> Ratio {
+  last = sightings.last() else return Ratio { top: 1, bottom: 1 }
+  closure = roads.get(last.road)?.closure else return Ratio { top: 0, bottom: 1 }
+  times = if last.is_closed { closure.times } else { closure.out_of - closure.times }
+  earlier = chance_of(roads, sightings[..sightings.size - 1])
+  ratio_product(earlier, Ratio { top: times, bottom: closure.out_of })
+}
+
+internal spec fn has_right_chance(roads: [Road], branch: Branch) -> Bool {
+  are_independent(roads, branch.sightings)
+    and same_value(branch.chance.ratio(), chance_of(roads, branch.sightings))
 }
