@@ -4,6 +4,7 @@ pub module
 
 import ./check
 import ./fraction
+import ./plan as plans
 import ./tree
 import ./trip
 
@@ -12,6 +13,7 @@ pub type Road = trip.Road
 pub type Penalty = trip.Penalty
 pub type Trip = trip.Trip
 
+pub type Plan = plans.Plan
 pub type Tree = tree.Tree
 pub type Next = tree.Next
 pub type Look = tree.Look

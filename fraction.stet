@@ -78,3 +78,33 @@ internal fn divide_exactly(number: Nat, factor: Nat) -> Nat {
   if not division.remainder.is_zero() { panic("a factor leaves no remainder") }
   division.quotient
 }
+
+// It makes no difference whether the terms of a sum or a product were reduced first.
+internal proof fn sum_keeps_value(sum: Ratio, a: Ratio, b: Ratio, same_a: Ratio, same_b: Ratio) {
+  require same_value(sum, ratio_sum(a, b)), same_value(a, same_a), same_value(b, same_b)
+  claim same_value(sum, ratio_sum(same_a, same_b))
+
+  big.multiply_both_sides(b.bottom * same_b.bottom, a.top * same_a.bottom, same_a.top * a.bottom)
+  big.multiply_both_sides(a.bottom * same_a.bottom, b.top * same_b.bottom, same_b.top * b.bottom)
+  same_value_is_transitive(sum, ratio_sum(a, b), ratio_sum(same_a, same_b))
+}
+
+internal proof fn product_keeps_value(
+  product: Ratio,
+  a: Ratio,
+  b: Ratio,
+  same_a: Ratio,
+  same_b: Ratio,
+) {
+  require same_value(product, ratio_product(a, b)), same_value(a, same_a), same_value(b, same_b)
+  claim same_value(product, ratio_product(same_a, same_b))
+
+  big.multiply_both_sides(b.top * same_b.bottom, a.top * same_a.bottom, same_a.top * a.bottom)
+  big.multiply_both_sides(same_a.top * a.bottom, b.top * same_b.bottom, same_b.top * b.bottom)
+  same_value_is_transitive(product, ratio_product(a, b), ratio_product(same_a, same_b))
+}
+
+proof fn same_value_is_transitive(a: Ratio, b: Ratio, c: Ratio) {
+  require same_value(a, b), same_value(b, c)
+  claim same_value(a, c)
+}

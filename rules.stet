@@ -1,7 +1,7 @@
 // The terms that the claims use. They describe a traveler who follows a tree on a day when the
 // roads in `closed` are shut, and they call none of the code that they judge.
 
-import ./fraction { Ratio, ratio_product, same_value }
+import ./fraction { Ratio, ratio_product, ratio_sum, same_value }
 import ./tree { Branch, Ending, Sighting, Tree }
 import ./trip { Road, Trip }
 
@@ -89,4 +89,11 @@ internal spec fn chance_of(roads: [Road], sightings: [Sighting]) -> Ratio {
 internal spec fn has_right_chance(roads: [Road], branch: Branch) -> Bool {
   are_independent(roads, branch.sightings)
     and same_value(branch.chance.ratio(), chance_of(roads, branch.sightings))
+}
+
+// The sum of each branch's chance times its cost.
+internal spec fn weighted_sum(branches: [Branch]) -> Ratio {
+  last = branches.last() else return Ratio { top: 0, bottom: 1 }
+  share = ratio_product(last.chance.ratio(), Ratio { top: last.cost, bottom: 1 })
+  ratio_sum(weighted_sum(branches[..branches.size - 1]), share)
 }

@@ -1,0 +1,82 @@
+// A decision tree that has been checked and priced. The claims on Plan are the package's promises.
+
+import ./check { Flaw, branches_of }
+import ./fraction {
+  Fraction, Ratio, product_keeps_value, ratio_product, same_value, sum_keeps_value,
+}
+import ./rules { agrees, can_happen, cost_of, ending_of, has_right_chance, is_safe, weighted_sum }
+import ./tree { Branch, Tree }
+import ./trip { Trip }
+
+pub type Plan {
+  pub readonly trip: Trip,
+  pub readonly tree: Tree,
+  pub readonly branches: List<Branch>,
+  pub readonly expected_cost: Fraction,
+  pub readonly worst_case: Int,
+}
+  // Whichever roads are closed, the traveler sees a road before acting on it, drives no closed
+  // road, and arrives or gives up.
+  claim every closed: Set<Int> {
+    if can_happen(@trip.roads, closed) { is_safe(@trip, @tree, @trip.start, closed) }
+  }
+
+  // Each combination of closures belongs to exactly one branch, which says how it turns out.
+  claim every closed: Set<Int> {
+    @branches.count(branch => agrees(branch.sightings, closed)) == 1
+  }
+  claim every closed: Set<Int> {
+    every branch in @branches {
+      if agrees(branch.sightings, closed) {
+        branch.cost == cost_of(@trip, @tree, closed) and branch.ending == ending_of(@tree, closed)
+      }
+    }
+  }
+
+  // The expected cost is exactly the weighted sum over the branches.
+  claim every branch in @branches { has_right_chance(@trip.roads, branch) }
+  claim same_value(@expected_cost.ratio(), weighted_sum(@branches))
+
+  // No trip costs more than the worst case, and some branch costs that much.
+  claim every closed: Set<Int> { cost_of(@trip, @tree, closed) <= @worst_case }
+  claim any branch in @branches { branch.cost == @worst_case }
+
+// Checks and prices any tree, such as one that was written by hand.
+pub fn Plan.from_tree(take trip: Trip, take tree: Tree) -> Plan fails Flaw {
+  claim if succeeds {
+    identical(result.trip, old trip) and identical(result.tree, old tree)
+  }
+
+  branches = branches_of(trip, tree)
+  expected_cost = expected_cost_of(branches)
+  worst_case = branches.max_by(branch => branch.cost)?.cost else panic("a tree has a leaf")
+  Plan { trip, tree, branches, expected_cost, worst_case }
+}
+
+fn expected_cost_of(branches: [Branch]) -> Fraction {
+  claim same_value(result.ratio(), weighted_sum(branches))
+
+  var total = Fraction.of(0)
+  for at, branch in branches {
+    invariant same_value(total.ratio(), weighted_sum(branches[..at]))
+
+    cost = Fraction.of(branch.cost)
+    share = branch.chance.mul(cost)
+    sum = total.add(share)
+
+    spec chance = branch.chance.ratio()
+    spec whole_cost = Ratio { top: branch.cost, bottom: 1 }
+    spec earlier = weighted_sum(branches[..at])
+    proof product_keeps_value(share.ratio(), chance, cost.ratio(), chance, whole_cost)
+    proof sum_keeps_value(
+      sum.ratio(),
+      total.ratio(),
+      share.ratio(),
+      earlier,
+      ratio_product(chance, whole_cost),
+    )
+    total = sum
+  }
+
+  total
+}

@@ -1,0 +1,18 @@
+import ./samples { arrive, climb, give_up, mountain, pass, try_the_pass, valley }
+import ./trip { Chance }
+
+test "a gamble is priced exactly" {
+  plan = Plan.from_tree(mountain(Chance { times: 1, out_of: 3 }), try_the_pass())
+  expect plan.expected_cost == Fraction.of(2 * 20 + 70, 3)
+  expect plan.worst_case == 70
+}
+
+test "a plan without looks has one cost" {
+  (tree, cost) = each((arrive([valley]), 50), (give_up(), 1000))
+  plan = Plan.from_tree(mountain(), tree)
+  expect plan.expected_cost == Fraction.of(cost) and plan.worst_case == cost
+}
+
+test "an unsafe tree doesn't become a plan" {
+  expect Plan.from_tree(mountain(), arrive([climb, pass])) fails :may_be_closed(1)
+}
