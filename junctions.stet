@@ -1,0 +1,90 @@
+// Shrinks a road map to the few places where something can be learned or decided, so that the
+// search takes the same time however many ordinary roads there are.
+
+import graph
+import ./trip { Trip }
+
+// A way from one junction to another that passes through none. It's either one uncertain road,
+// whose index in `Junctions.risks` is `risk`, or the cheapest route over roads that never close.
+internal data Link { from: Size, to: Size, cost: Int, route: List<Int>, risk: Size? = none }
+
+// The links that begin and end at a junction, as indexes in `Junctions.links`.
+internal data Junction { exits: List<Size> = [], entries: List<Size> = [] }
+
+// The junctions are the destination, the start, and the ends of the uncertain roads. `risks` has
+// those roads' numbers.
+internal data Junctions { all: List<Junction>, links: List<Link>, risks: List<Int>, start: Size }
+
+// The destination is always the first junction. No link leaves it, since the trip ends there.
+internal const destination = 0
+
+internal fn Junctions.of(trip: Trip) -> Junctions {
+  // Places are numbered as they're met, so the junctions get the lowest numbers.
+  var places = Map<Text, Size>(), risks = List<Int>(), links = List<Link>()
+  _ = number_of(edit places, trip.destination)
+  start = number_of(edit places, trip.start)
+
+  for number, road in trip.roads {
+    if not road.is_uncertain() { continue }
+    from = number_of(edit places, road.from)
+    to = number_of(edit places, road.to)
+    link = Link { from, to, cost: road.cost, route: [number], risk: risks.size }
+    links.push(link)
+    if not road.is_one_way { links.push(Link { ..link, from: to, to: from }) }
+    risks.push(number)
+  }
+
+  var all = List.filled(places.size, Junction {})
+  links.retain(link => link.from != destination)
+  links.append(sure_links(trip, places))
+  for index, link in links {
+    all[link.from].exits.push(index)
+    all[link.to].entries.push(index)
+  }
+
+  Junctions { all, links, risks, start }
+}
+
+// Returns the links over roads that never close. `places` starts with just the junctions.
+fn sure_links(trip: Trip, take places: Map<Text, Size>) -> List<Link> {
+  junction_count = places.size
+  var edges = List<(Int, Int)>(), road_of_edge = List<Int>()
+  for number, road in trip.roads {
+    if not road.is_always_open() { continue }
+    from = number_of(edit places, road.from)
+    to = number_of(edit places, road.to)
+    edges.push((from, to))
+    road_of_edge.push(number)
+    if road.is_one_way { continue }
+    edges.push((to, from))
+    road_of_edge.push(number)
+  }
+
+  // The roads out of a junction leave from a second node, so that no path can pass through it.
+  first_exit = places.size
+  for edit edge in edges {
+    if edge.0 < junction_count { edge.0 += first_exit }
+  }
+
+  network = graph.Network.from_edges(first_exit + junction_count, edges)
+    else panic("a map has fewer than 2^29 roads")
+  costs = road_of_edge.map(number => trip.roads[number].cost)
+
+  var links = List<Link>()
+  for from in destination + 1..junction_count {
+    paths = network.shortest_paths([first_exit + from], costs)
+    for to in 0..junction_count {
+      if to == from { continue }
+      path = paths.path(to) else continue
+      route = path.edges.map(edge => road_of_edge[edge])
+      links.push(Link { from, to, cost: path.cost, route })
+    }
+  }
+
+  links
+}
+
+fn number_of(edit places: Map<Text, Size>, name: Str) -> Size {
+  next = places.size
+  places.get_or_insert(name, next)
+}
