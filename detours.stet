@@ -5,13 +5,14 @@ pub module
 import ./check
 import ./fraction
 import ./plan as plans
+import ./search
 import ./tree
-import ./trip
+import ./trip as trips
 
-pub type Chance = trip.Chance
-pub type Road = trip.Road
-pub type Penalty = trip.Penalty
-pub type Trip = trip.Trip
+pub type Chance = trips.Chance
+pub type Road = trips.Road
+pub type Penalty = trips.Penalty
+pub type Trip = trips.Trip
 
 pub type Plan = plans.Plan
 pub type Tree = tree.Tree
@@ -22,3 +23,28 @@ pub type Ending = tree.Ending
 pub type Branch = tree.Branch
 pub type Flaw = check.Flaw
 pub type Fraction = fraction.Fraction
+
+// No road begins or ends at the trip's start or destination. That's most likely a misspelled name,
+// which a plan to give up would hide.
+pub data UnknownPlace { name: Text }
+
+UnknownPlace is Shown {
+  fn text(self) -> Text { "no road begins or ends at {@name}" }
+}
+
+// Returns the plan with the lowest expected cost, and of those, one with the lowest worst case.
+pub fn plan(take trip: Trip) -> Plan fails UnknownPlace {
+  claim if succeeds { identical(result.trip, old trip) }
+
+  if trip.start != trip.destination {
+    require_place(trip.roads, trip.start)
+    require_place(trip.roads, trip.destination)
+  }
+
+  best = search.best_tree(trip)
+  Plan.from_tree(trip, best) catch flaw { panic("the search made an unsafe tree: {flaw}") }
+}
+
+fn require_place(roads: [Road], name: Str) fails UnknownPlace {
+  if not roads.any(road => road.from == name or road.to == name) { fail UnknownPlace { name } }
+}

@@ -1,0 +1,66 @@
+import ./samples { arrive, climb, give_up, look, mountain, pass, try_the_pass, valley }
+
+test "a pass that's usually open is worth a look" {
+  best = plan(mountain(Chance.percent(25)))
+  expect best.tree == try_the_pass()
+  expect best.expected_cost == Fraction.of(65, 2) and best.worst_case == 70
+}
+
+// At 60%, both ways are expected to cost 50.
+test "a pass that's often closed isn't, and a tie goes to the lower worst case" {
+  expect plan(mountain(Chance.percent(59))).tree == try_the_pass()
+  expect plan(mountain(Chance.percent(each(60, 61, 100)))).tree == arrive([valley])
+}
+
+test "chances are told apart more finely than floats could" {
+  out_of = 5_000_000_000_000_000_000
+  times = 3_000_000_000_000_000_000
+  expect plan(mountain(Chance { times: times - 1, out_of })).tree == try_the_pass()
+  expect plan(mountain(Chance { times, out_of })).tree == arrive([valley])
+}
+
+test "a road that never closes needs no look" {
+  expect plan(mountain(Chance.percent(0))).tree == arrive([climb, pass])
+}
+
+test "the traveler gives up only where that's cheaper than going on" {
+  expect plan(Trip { ..mountain(), penalty: 60 }).tree == try_the_pass()
+  expect plan(Trip { ..mountain(), penalty: 59 }).tree
+    == look([climb], pass, arrive([pass]), give_up())
+  expect plan(Trip { ..mountain(), penalty: 23 }).tree == give_up()
+}
+
+test "a traveler who's cut off gives up, whatever the penalty" {
+  var trip = Trip { ..mountain(), penalty: 1 << 62 }
+  trip.roads[valley].closure = Chance.percent(100)
+  best = plan(trip)
+  expect best.tree == look([climb], pass, arrive([pass]), give_up())
+  expect best.worst_case == 10 + (1 << 62)
+}
+
+test "a second pass is tried after the first, if it's near" {
+  var trip = mountain()
+  trip.roads.push(Road { from: "Gate", to: "Ridge", cost: 5 })
+  trip.roads.push(Road { from: "Ridge", to: "Lake", cost: 10, closure: Chance.percent(50) })
+  second_try = look([3], 4, arrive([4]), arrive([3, climb, valley]))
+
+  best = plan(trip)
+  expect best.tree == look([climb], pass, arrive([pass]), second_try)
+  expect best.expected_cost == Fraction.of(6 * 20 + 25 + 80, 8) and best.worst_case == 80
+}
+
+test "a look that changes nothing is left out" {
+  var trip = mountain()
+  trip.roads.push(Road { from: "Home", to: "Farm", cost: 1, closure: Chance.percent(50) })
+  expect plan(trip).tree == try_the_pass()
+}
+
+test "a trip that starts at its destination costs nothing" {
+  best = plan(Trip { roads: [], start: "Home", destination: "Home", penalty: 0 })
+  expect best.tree == arrive([]) and best.expected_cost == Fraction.of(0)
+}
+
+test "a misspelled place is refused" {
+  expect plan(Trip { ..mountain(), start: "home" }) fails UnknownPlace { name: "home" }
+  expect plan(Trip { ..mountain(), destination: "Lak" }) fails UnknownPlace { name: "Lak" }
+}
