@@ -1,0 +1,145 @@
+// Compares `plan` with a slow model that's written from the spec. The model moves one road at a
+// time, may skip any look, and knows nothing of junctions or bounds.
+
+import detours { Chance, Fraction, Road, Trip, UnknownPlace }
+import random
+
+// `expected` is multiplied by the `out_of` of each road that hasn't been seen. As a pair, the two
+// compare as plans do.
+type Outlook = (Int, Int)
+
+type Model { trip: Trip, places: List<Text>, solved: Map<List<Bool?>, Map<Text, Outlook>> }
+
+// Returns the best outlook from each place, given which roads are known to be closed or open.
+fn Model.solve(edit self, is_closed: List<Bool?>) -> Map<Text, Outlook> {
+  if @solved.get(is_closed) is some(found) { return found }
+
+  scale = scale_of(@trip, is_closed)
+  var best = Map.of(@places, place => (place, (Int(@trip.penalty) * scale, Int(@trip.penalty))))
+  best[@trip.destination] = (0, 0)
+
+  for number, road in copy @trip.roads {
+    if is_closed[number] is not none { continue }
+    var after = copy is_closed
+    after[number] = true
+    if_closed = @solve(after)
+    after[number] = false
+    if_open = @solve(after)
+
+    Chance { times, out_of } = road.closure
+    for (place, _) in directions(road) {
+      (shut, open) = (outlook(if_closed, place), outlook(if_open, place))
+      looking = (times * shut.0 + (out_of - times) * open.0, max(shut.1, open.1))
+      if looking < outlook(best, place) { best[place] = looking }
+    }
+  }
+
+  for _ in @places {
+    for number, road in @trip.roads {
+      if is_closed[number] != false { continue }
+      for (from, to) in directions(road) {
+        rest = outlook(best, to)
+        driving = (rest.0 + road.cost * scale, rest.1 + road.cost)
+        if driving < outlook(best, from) { best[from] = driving }
+      }
+    }
+  }
+
+  @solved[is_closed] = best
+  best
+}
+
+fn outlook(outlooks: Map<Text, Outlook>, place: Str) -> Outlook {
+  outlooks.get(place) else panic("every place has an outlook")
+}
+
+fn directions(road: Road) -> List<(Text, Text)> {
+  if road.is_one_way {
+    [(road.from, road.to)]
+  } else {
+    [(road.from, road.to), (road.to, road.from)]
+  }
+}
+
+fn scale_of(trip: Trip, is_closed: [Bool?]) -> Int {
+  var scale = 1
+  for number, road in trip.roads {
+    if is_closed[number] is none { scale *= road.closure.out_of }
+  }
+
+  scale
+}
+
+fn known_at_first(road: Road) -> Bool? {
+  if road.closure.times == 0 { return false }
+  if road.closure.times == road.closure.out_of { return true }
+  none
+}
+
+fn expect_best(trip: Trip) {
+  places = Set.of(trip.roads.flat_map(road => [road.from, road.to]))
+  if trip.start != trip.destination
+      and not (places.has(trip.start) and places.has(trip.destination)) {
+    expect detours.plan(trip) fails UnknownPlace { .. }
+    return
+  }
+
+  var model = Model { trip, places: places.keys(), solved: Map() }
+  known = trip.roads.map(known_at_first)
+  (expected, worst) = outlook(model.solve(known), trip.start)
+
+  plan = detours.plan(trip)
+  expect plan.expected_cost == Fraction.of(expected, scale_of(trip, known))
+  expect plan.worst_case == worst
+}
+
+type Place = Int where 0 <= it < 4
+type Thirds = Int where 0 <= it <= 3
+type SmallRoad { from: Place, to: Place, cost: u32, thirds: Thirds, is_one_way: Bool }
+type SmallMap = List<SmallRoad> where it.size <= 6
+
+// This reaches the odd maps: empty ones, loops, twin roads, and free or very dear ones.
+test "any small map gets the best plan" (map: SmallMap, start: Place, end: Place, penalty: u32) {
+  roads = map.map(road => Road {
+    from: "{road.from}",
+    to: "{road.to}",
+    cost: road.cost,
+    closure: Chance { times: road.thirds, out_of: 3 },
+    is_one_way: road.is_one_way,
+  })
+
+  expect_best(Trip { roads, start: "{start}", destination: "{end}", penalty })
+}
+
+// Roads join places whose numbers are close, and the uncertain ones are cheap, so that most plans
+// have to gamble. With a low `dearest`, many choices tie.
+fn random_trip(seed: Int, dearest: Int) -> Trip {
+  var rng = random.new(u64(seed)), roads = List<Road>()
+  for number in 0..11 {
+    from = if number < 6 { number } else { rng.below(6) }
+    to = min(from + 1 + rng.below(3), 6)
+    is_one_way = rng.below(5) == 0
+    if number % 2 == 0 {
+      cost = u32(rng.below(3 * dearest))
+      roads.push(Road { from: "{from}", to: "{to}", cost, is_one_way })
+    } else {
+      out_of = 2 + rng.below(6)
+      closure = Chance { times: 1 + rng.below(out_of - 1), out_of }
+      cost = u32(rng.below(dearest))
+      roads.push(Road { from: "{from}", to: "{to}", cost, closure, is_one_way })
+    }
+  }
+
+  Trip { roads, start: "0", destination: "6", penalty: rng.below(12 * dearest) }
+}
+
+test "maps with several gambles get the best plan" {
+  set_time_limit(120s)
+  dearest = each(3, 50)
+  for seed in 0..200 { expect_best(random_trip(seed, dearest)) }
+}
+
+test "those maps do make plans branch" {
+  sizes = List.filled_by(200, seed => detours.plan(random_trip(seed, 50)).branches.size)
+  expect sizes.count(size => size >= 4) >= 20
+}
