@@ -1,0 +1,100 @@
+// Times the planner on one made-up map. The arguments are a shape and how many roads are uncertain.
+//
+//     grid     a town of 250,000 places, with uncertain shortcuts along the way
+//     passes   a row of passes, any one of which will do
+//     stages   a line of stages, each with an uncertain shortcut, so the tree doubles at each
+//     tangle   a few places, with only uncertain roads between them
+
+import detours { Chance, Road, Trip }
+import random
+
+fn grid(count: Int, edit rng: random.Rng) -> Trip {
+  side = 500
+  var roads = List<Road>()
+  for x in 0..side {
+    for y in 0..side {
+      if x > 0 {
+        roads.push(sure("{x - 1},{y}", "{x},{y}", 10 + rng.below(90)))
+      }
+
+      if y > 0 {
+        roads.push(sure("{x},{y - 1}", "{x},{y}", 10 + rng.below(90)))
+      }
+    }
+  }
+
+  for _ in 0..count {
+    (x, y) = (rng.below(side - 80), rng.below(side - 80))
+    roads.push(uncertain("{x},{y}", "{x + 80},{y + 80}", 1000, edit rng))
+  }
+
+  Trip { roads, start: "0,0", destination: "{side - 1},{side - 1}", penalty: 1_000_000 }
+}
+
+fn passes(count: Int, edit rng: random.Rng) -> Trip {
+  var roads = List<Road>()
+  for at in 0..count {
+    if at > 0 {
+      roads.push(sure("gate {at - 1}", "gate {at}", 5 + rng.below(20)))
+    }
+
+    roads.push(uncertain("gate {at}", "end", 50 + rng.below(50), edit rng))
+  }
+
+  Trip { roads, start: "gate {count / 2}", destination: "end", penalty: 10_000 }
+}
+
+fn stages(count: Int, edit rng: random.Rng) -> Trip {
+  var roads = List<Road>()
+  for at in 0..count {
+    roads.push(sure("{at}", "{at + 1}", 50 + rng.below(50)))
+    roads.push(uncertain("{at}", "{at + 1}", 10 + rng.below(20), edit rng))
+  }
+
+  Trip { roads, start: "0", destination: "{count}", penalty: 10_000 }
+}
+
+fn tangle(count: Int, edit rng: random.Rng) -> Trip {
+  var roads = List<Road>(), last = 0
+  while roads.size < count {
+    last += 1
+    for from in 0..min(last, count - roads.size) {
+      roads.push(uncertain("{from}", "{last}", (last - from) * (10 + rng.below(20)), edit rng))
+    }
+  }
+
+  Trip { roads, start: "0", destination: "{last}", penalty: 10_000 }
+}
+
+fn sure(from: Str, to: Str, cost: Int) -> Road { Road { from, to, cost: u32(cost) } }
+
+fn uncertain(from: Str, to: Str, cost: Int, edit rng: random.Rng) -> Road {
+  Road { ..sure(from, to, cost), closure: Chance.percent(10 + rng.below(60)) }
+}
+
+fn usage() -> u8 {
+  Log.line("usage: bench grid|passes|stages|tangle COUNT")
+  2
+}
+
+fn main() -> u8 {
+  [shape, number] = Env.args() else return usage()
+  count = number.to_int() else return usage()
+  if count < 1 { return usage() }
+
+  var rng = random.new(1)
+  trip = match shape {
+    "grid" => grid(count, edit rng)
+    "passes" => passes(count, edit rng)
+    "stages" => stages(count, edit rng)
+    "tangle" => tangle(count, edit rng)
+    else => return usage()
+  }
+
+  began = Clock.monotonic()
+  plan = detours.plan(trip)
+  Log.line("planned in {Clock.monotonic() - began}")
+  expected = plan.expected_cost.to_float().to_fixed(6)
+  Console.print("expected {expected}, worst {plan.worst_case}, {plan.branches.size} branches")
+  0
+}
