@@ -64,3 +64,21 @@ test "a misspelled place is refused" {
   expect plan(Trip { ..mountain(), start: "home" }) fails UnknownPlace { name: "home" }
   expect plan(Trip { ..mountain(), destination: "Lak" }) fails UnknownPlace { name: "Lak" }
 }
+
+test "roads that can't matter aren't searched" {
+  var trip = mountain()
+  for farm in 0..60 {
+    closure = Chance.percent(50)
+    trip.roads.push(Road { from: "Home", to: "Lane {farm}", cost: 30 })
+    trip.roads.push(Road { from: "Lane {farm}", to: "Farm {farm}", cost: 1, closure })
+  }
+
+  expect plan(trip).tree == try_the_pass()
+}
+
+test "of many roads from one place, the cheapest that's open is taken" {
+  closure = Chance.percent(50)
+  roads = List.filled_by(60, n => Road { from: "A", to: "B", cost: u32(60 - n), closure })
+  best = plan(Trip { roads, start: "A", destination: "B", penalty: 100 })
+  expect best.branches.map(branch => branch.cost) == List.filled_by(60, n => n + 1) + [100]
+}

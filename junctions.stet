@@ -45,6 +45,54 @@ internal fn Junctions.of(trip: Trip) -> Junctions {
   Junctions { all, links, risks, start }
 }
 
+// The cheapest way between a junction and the origin of a search, by its cost and the link at the
+// junction's end of it. The origin has no link.
+internal data Way { cost: Int, link: Size? }
+
+internal type Direction = from_origin | to_origin
+
+// Returns the cheapest way for each junction that has one, by Dijkstra's algorithm. `graph.Search`
+// won't do here, since a link can cost more than a u32.
+internal fn Junctions.ways(
+  self,
+  origin: Size,
+  direction: Direction,
+  can_use: fn(Link) -> Bool,
+) -> List<Way?> {
+  var ways = List<Way?>.filled(@all.size, none), queue = Heap<(Int, Size)>()
+  ways[origin] = Way { cost: 0, link: none }
+  queue.push((0, origin), is_cheaper)
+
+  is_forward = direction == :from_origin
+  while queue.pop(is_cheaper) is some((cost, at)) {
+    if ways[at]?.cost != cost { continue }
+    for index in if is_forward { @all[at].exits[..] } else { @all[at].entries[..] } {
+      link = @links[index]
+      next = if is_forward { link.to } else { link.from }
+      total = cost + link.cost
+      if ways[next] is some(way) and way.cost <= total { continue }
+      if not can_use(link) { continue }
+      ways[next] = Way { cost: total, link: index }
+      queue.push((total, next), is_cheaper)
+    }
+  }
+
+  ways
+}
+
+// Returns the roads that lead to a junction, given the ways from an origin.
+internal fn Junctions.route_to(self, to: Size, ways: [Way?]) -> List<Int> {
+  var links = List<Size>(), at = to
+  while ways[at]?.link is some(index) {
+    links.push(index)
+    at = @links[index].from
+  }
+
+  links.reversed().flat_map(index => @links[index].route)
+}
+
+fn is_cheaper(a: (Int, Size), b: (Int, Size)) -> Bool { a.0 < b.0 }
+
 // Returns the links over roads that never close. `places` starts with just the junctions.
 fn sure_links(trip: Trip, take places: Map<Text, Size>) -> List<Link> {
   junction_count = places.size

@@ -3,11 +3,11 @@
 // Looking is free, so a traveler looks at all that they can before moving. With nothing left to
 // look at, they either give up, or drive by known roads to the destination or to another junction
 // where there's something to see. Each step learns something or leads to one that does, so the
-// search ends.
+// search ends. It skips a choice that would lose even if every unseen road were open.
 
 import big { Nat }
 import ./fraction { divide_exactly }
-import ./junctions { Junctions, Link, destination }
+import ./junctions { Junctions, Link, Way, destination }
 import ./tree { Look, Tree }
 import ./trip { Chance, Trip }
 
@@ -22,8 +22,8 @@ type Value { expected: Nat, worst: Int }
 type Choice = give_up | look(Size) | drive_to(Size)
 type Decision { choice: Choice, value: Value }
 
-// The cheapest way to a junction, by its cost and its last link.
-type Way { cost: Int, link: Size? }
+// A junction to drive to. It costs `cost` to get there, and at least `floor` to finish that way.
+type Stop { at: Size, cost: Int, floor: Int }
 
 type Search {
   junctions: Junctions,
@@ -47,18 +47,39 @@ internal fn best_tree(trip: Trip) -> Tree {
   search.tree_from(start)
 }
 
+// allow(may-not-terminate): every second call at the latest has seen one more road.
 fn Search.value_of(edit self, state: State) -> Value {
   if state.at == destination { return @certain(0) }
   if @decisions.get(state) is some(decision) { return decision.value }
 
-  decision = if @unseen_risk(state.at, state.known) is some(risk) {
-    Decision { choice: :look(risk), value: @value_of_look(state, risk) }
-  } else {
-    @best_move(state)
-  }
-
+  decision = @decide(state)
   @decisions[state] = decision
   decision.value
+}
+
+fn Search.decide(edit self, state: State) -> Decision {
+  ways = @known_ways(state)
+  var best = Decision { choice: :give_up, value: @certain(@penalty) }
+  if ways[destination] is some(way) and way.cost <= @penalty {
+    best = Decision { choice: :drive_to(destination), value: @certain(way.cost) }
+  }
+
+  // If the best that could happen is already certain, there's nothing to gain by looking.
+  floors = @floors(state.known)
+  if best.value.worst <= floors[state.at] { return best }
+
+  if @next_look(state, floors) is some(risk) {
+    return Decision { choice: :look(risk), value: @value_of_look(state, risk) }
+  }
+
+  for stop in @stops(state, ways, floors) {
+    if not @certain(stop.floor).is_better_than(best.value) { break }
+    rest = @value_of(State { at: stop.at, known: copy state.known })
+    value = @certain(stop.cost).add(rest)
+    if value.is_better_than(best.value) { best = Decision { choice: :drive_to(stop.at), value } }
+  }
+
+  best
 }
 
 fn Search.value_of_look(edit self, state: State, risk: Size) -> Value {
@@ -71,53 +92,53 @@ fn Search.value_of_look(edit self, state: State, risk: Size) -> Value {
   Value { expected: divide_exactly(total, nat(out_of)), worst: max(if_open.worst, if_closed.worst) }
 }
 
-fn Search.best_move(edit self, state: State) -> Decision {
-  ways = @known_ways(state)
-  var best = Decision { choice: :give_up, value: @certain(@penalty) }
-  if ways[destination] is some(way) and way.cost <= @penalty {
-    best = Decision { choice: :drive_to(destination), value: @certain(way.cost) }
-  }
-
-  for to, found in ways {
-    way = found else continue
-    if @unseen_risk(to, state.known) is none { continue }
-    rest = @value_of(State { at: to, known: state.known })
-    value = @certain(way.cost).add(rest)
-    if value.is_better_than(best.value) { best = Decision { choice: :drive_to(to), value } }
-  }
-
-  best
+// Returns the least that the rest of the trip could cost from each junction, which is what it would
+// cost if every unseen road were open.
+fn Search.floors(self, known: [Status]) -> List<Int> {
+  ways = @junctions.ways(destination, :to_origin, link => status_of(link, known) != :closed)
+  ways.map(way => min(way?.cost else @penalty, @penalty))
 }
 
 // Returns the cheapest way to each junction by roads that are known to be open. No way goes on from
-// a junction that has something to see, since stopping to look can't make a plan worse.
+// another junction that has something to see, since stopping to look can't make a plan worse.
 fn Search.known_ways(self, state: State) -> List<Way?> {
-  var ways = List<Way?>.filled(@junctions.all.size, none), queue = Heap<(Int, Size)>()
-  ways[state.at] = Way { cost: 0, link: none }
-  queue.push((0, state.at), is_cheaper)
-
-  while queue.pop(is_cheaper) is some((cost, at)) {
-    if ways[at]?.cost != cost or @unseen_risk(at, state.known) is not none { continue }
-    for index in @junctions.all[at].exits {
-      link = @junctions.links[index]
-      if status_of(link, state.known) != :open { continue }
-      total = cost + link.cost
-      if ways[link.to] is some(way) and way.cost <= total { continue }
-      ways[link.to] = Way { cost: total, link: index }
-      queue.push((total, link.to), is_cheaper)
-    }
-  }
-
-  ways
+  @junctions.ways(state.at, :from_origin, link => {
+    status_of(link, state.known) == :open
+      and (link.from == state.at or not @has_unseen(link.from, state.known))
+  })
 }
 
-fn Search.unseen_risk(self, at: Size, known: [Status]) -> Size? {
-  exits = @junctions.all[at].exits
-  index = try exits.first_where(index => status_of(@junctions.links[index], known) == :unseen)
+// Returns the most promising unseen road here. If it's open, the others may not matter.
+fn Search.next_look(self, state: State, floors: [Int]) -> Size? {
+  unseen = @junctions.all[state.at].exits.filter(index => @is_unseen(index, state.known))
+  index =
+    try unseen.min_by(index => @junctions.links[index].cost + floors[@junctions.links[index].to])
   @junctions.links[index].risk
 }
 
+// Returns the junctions that are in reach and have something to see, the most promising first.
+fn Search.stops(self, state: State, ways: [Way?], floors: [Int]) -> List<Stop> {
+  var stops = List<Stop>()
+  for at, found in ways {
+    if found is some(way) and @has_unseen(at, state.known) {
+      stops.push(Stop { at, cost: way.cost, floor: way.cost + floors[at] })
+    }
+  }
+
+  stops.sort_by(stop => stop.floor)
+  stops
+}
+
+fn Search.has_unseen(self, at: Size, known: [Status]) -> Bool {
+  @junctions.all[at].exits.any(index => @is_unseen(index, known))
+}
+
+fn Search.is_unseen(self, link: Size, known: [Status]) -> Bool {
+  status_of(@junctions.links[link], known) == :unseen
+}
+
 // Writes out the decisions that follow from a state that has been searched.
+// allow(may-not-terminate): it retraces calls of `value_of` that have returned.
 fn Search.tree_from(self, state: State) -> Tree {
   if state.at == destination { return Tree { then: :arrive } }
 
@@ -125,8 +146,8 @@ fn Search.tree_from(self, state: State) -> Tree {
   match decision.choice {
     :give_up => Tree { then: :give_up }
     :drive_to(to) => {
-      var rest = @tree_from(State { at: to, known: state.known })
-      rest.route = @route_to(to, @known_ways(state)) + rest.route
+      var rest = @tree_from(State { at: to, known: copy state.known })
+      rest.route = @junctions.route_to(to, @known_ways(state)) + rest.route
       rest
     }
     :look(risk) => {
@@ -138,16 +159,6 @@ fn Search.tree_from(self, state: State) -> Tree {
       Tree { then: :look(Look { road: @junctions.risks[risk], if_open, if_closed }) }
     }
   }
-}
-
-fn Search.route_to(self, to: Size, ways: [Way?]) -> List<Int> {
-  var links = List<Size>(), at = to
-  while ways[at]?.link is some(index) {
-    links.push(index)
-    at = @junctions.links[index].from
-  }
-
-  links.reversed().flat_map(index => @junctions.links[index].route)
 }
 
 fn Search.certain(self, cost: Int) -> Value {
@@ -172,7 +183,5 @@ fn State.having_seen(self, risk: Size, status: Status) -> State {
 fn status_of(link: Link, known: [Status]) -> Status {
   if link.risk is some(risk) { known[risk] } else { :open }
 }
-
-fn is_cheaper(a: (Int, Size), b: (Int, Size)) -> Bool { a.0 < b.0 }
 
 fn nat(number: Int) -> Nat { Nat.from_u64(u64(number)) }
