@@ -2,6 +2,7 @@
 
 pub module
 
+import system
 import ./check
 import ./fraction
 import ./plan as plans
@@ -24,6 +25,8 @@ pub type Branch = tree.Branch
 pub type Flaw = check.Flaw
 pub type Fraction = fraction.Fraction
 
+pub type TooManyStates = search.TooManyStates
+
 // No road begins or ends at the trip's start or destination. That's most likely a misspelled name,
 // which a plan to give up would hide.
 pub data UnknownPlace { name: Text }
@@ -33,7 +36,11 @@ UnknownPlace is Shown {
 }
 
 // Returns the plan with the lowest expected cost, and of those, one with the lowest worst case.
-pub fn plan(take trip: Trip) -> Plan fails UnknownPlace {
+//
+// Each uncertain road can triple the search's time and memory. If the trip comes from someone else,
+// set `max_states`, where a state is a place together with what has been seen.
+pub fn plan(take trip: Trip, max_states: Size = system.no_limit) -> Plan
+    fails UnknownPlace | TooManyStates {
   claim if succeeds { identical(result.trip, old trip) }
 
   if trip.start != trip.destination {
@@ -41,7 +48,7 @@ pub fn plan(take trip: Trip) -> Plan fails UnknownPlace {
     require_place(trip.roads, trip.destination)
   }
 
-  best = search.best_tree(trip)
+  best = search.best_tree(trip, max_states)
   Plan.from_tree(trip, best) catch flaw { panic("the search made an unsafe tree: {flaw}") }
 }
 

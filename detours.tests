@@ -82,3 +82,9 @@ test "of many roads from one place, the cheapest that's open is taken" {
   best = plan(Trip { roads, start: "A", destination: "B", penalty: 100 })
   expect best.branches.map(branch => branch.cost) == List.filled_by(60, n => n + 1) + [100]
 }
+
+// The states are Home, and Gate with the pass unseen, open and closed.
+test "a search that's over its limit fails, and doesn't settle for a worse plan" {
+  expect plan(mountain(), max_states: 4).tree == try_the_pass()
+  expect plan(mountain(), max_states: 3) fails TooManyStates { max_states: 3 }
+}

@@ -11,6 +11,15 @@ import ./junctions { Junctions, Link, Way, destination }
 import ./tree { Look, Tree }
 import ./trip { Chance, Trip }
 
+// The search needed more states than the caller allowed.
+pub data TooManyStates { max_states: Size }
+
+pub TooManyStates is Shown {
+  fn text(self) -> Text {
+    "the search needs more than {@max_states} states, which is max_states"
+  }
+}
+
 type Status = unseen | open | closed
 
 // `known` has a status for each of the junctions' risks.
@@ -30,11 +39,13 @@ type Search {
   closures: List<Chance>,
   penalty: Int,
   scale: Nat,
-  decisions: Map<State, Decision>,
+  decisions: Map<State, Decision> = Map(),
+  state_count: Size = 0,
+  max_states: Size,
 }
 
 // Returns the tree with the lowest expected cost, and of those, one with the lowest worst case.
-internal fn best_tree(trip: Trip) -> Tree {
+internal fn best_tree(trip: Trip, max_states: Size) -> Tree fails TooManyStates {
   junctions = Junctions.of(trip)
   closures = junctions.risks.map(number => trip.roads[number].closure)
   start = State { at: junctions.start, known: List.filled(closures.size, Status.unseen) }
@@ -42,7 +53,7 @@ internal fn best_tree(trip: Trip) -> Tree {
   var scale = Nat.from_u64(1)
   for closure in closures { scale = scale.mul(nat(closure.out_of)) }
 
-  var search = Search { junctions, closures, penalty: trip.penalty, scale, decisions: Map() }
+  var search = Search { junctions, closures, penalty: trip.penalty, scale, max_states }
   _ = search.value_of(start)
   search.tree_from(start)
 }
@@ -52,6 +63,8 @@ fn Search.value_of(edit self, state: State) -> Value {
   if state.at == destination { return @certain(0) }
   if @decisions.get(state) is some(decision) { return decision.value }
 
+  if @state_count == @max_states { fail TooManyStates { max_states: @max_states } }
+  @state_count += 1
   decision = @decide(state)
   @decisions[state] = decision
   decision.value
