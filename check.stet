@@ -122,7 +122,7 @@ fn is_known_open(roads: [Road], number: Int, seen: [Sighting]) -> Bool {
   road.is_always_open() or seen.has(Sighting { road: number, is_closed: false })
 }
 
-fn add_costs(roads: [Road], route: [Int]) -> Int {
+internal fn add_costs(roads: [Road], route: [Int]) -> Int {
   claim result == route_cost(roads, route)
 
   route.sum(number => Int(roads[number].cost))

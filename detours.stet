@@ -25,6 +25,8 @@ pub type Branch = tree.Branch
 pub type Flaw = check.Flaw
 pub type Fraction = fraction.Fraction
 
+pub type Journey = plans.Journey
+pub type ImpossibleClosure = plans.ImpossibleClosure
 pub type TooManyStates = search.TooManyStates
 
 // No road begins or ends at the trip's start or destination. That's most likely a misspelled name,

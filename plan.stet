@@ -1,12 +1,17 @@
 // A decision tree that has been checked and priced. The claims on Plan are the package's promises.
 
-import ./check { Flaw, branches_of }
+part journey
+
+import ./check { Flaw, add_costs, branches_of }
 import ./fraction {
   Fraction, Ratio, product_keeps_value, ratio_product, same_value, sum_keeps_value,
 }
-import ./rules { agrees, can_happen, cost_of, ending_of, has_right_chance, is_safe, weighted_sum }
-import ./tree { Branch, Tree }
-import ./trip { Trip }
+import ./rules {
+  agrees, can_happen, cost_of, end_of, ending_of, has_right_chance, is_safe, route_cost,
+  weighted_sum,
+}
+import ./tree { Branch, Ending, Tree }
+import ./trip { Road, Trip }
 
 pub type Plan {
   pub readonly trip: Trip,

@@ -1,4 +1,4 @@
-import ./samples { arrive, climb, give_up, mountain, pass, try_the_pass, valley }
+import ./samples { arrive, climb, give_up, look, mountain, pass, try_the_pass, valley }
 import ./trip { Chance }
 
 test "a gamble is priced exactly" {
@@ -15,4 +15,22 @@ test "a plan without looks has one cost" {
 
 test "an unsafe tree doesn't become a plan" {
   expect Plan.from_tree(mountain(), arrive([climb, pass])) fails :may_be_closed(1)
+}
+
+test "a journey turns back at a closed pass" {
+  plan = Plan.from_tree(mountain(), try_the_pass())
+  expect plan.follow(Set()) == Journey { route: [climb, pass], cost: 20, ending: :arrived }
+  expect plan.follow(Set.of([pass]))
+    == Journey { route: [climb, climb, valley], cost: 70, ending: :arrived }
+}
+
+test "giving up costs the penalty on top of the drive" {
+  plan = Plan.from_tree(mountain(), look([climb], pass, arrive([pass]), give_up()))
+  expect plan.follow(Set.of([pass])) == Journey { route: [climb], cost: 1010, ending: :gave_up }
+}
+
+test "a road that can't close is refused" {
+  road = each(climb, -1, 3)
+  plan = Plan.from_tree(mountain(), try_the_pass())
+  expect plan.follow(Set.of([road])) fails ImpossibleClosure { .. }
 }

@@ -143,3 +143,29 @@ test "those maps do make plans branch" {
   sizes = List.filled_by(200, seed => detours.plan(random_trip(seed, 50)).branches.size)
   expect sizes.count(size => size >= 4) >= 20
 }
+
+test "the expected cost and worst case are those of living through every combination" {
+  for seed in 0..200 {
+    trip = random_trip(seed, 50)
+    plan = detours.plan(trip)
+
+    var days: List<(Set<Int>, Fraction)> = [(Set(), Fraction.of(1))]
+    for number, road in trip.roads {
+      Chance { times, out_of } = road.closure
+      if times == 0 { continue }
+      days = days.flat_map(((closed, chance)) => [
+        (closed, chance.mul(Fraction.of(out_of - times, out_of))),
+        (closed.union(Set.of([number])), chance.mul(Fraction.of(times, out_of))),
+      ])
+    }
+
+    var mean = Fraction.of(0), worst = 0
+    for (closed, chance) in days {
+      cost = plan.follow(closed).cost
+      mean = mean.add(chance.mul(Fraction.of(cost)))
+      worst = max(worst, cost)
+    }
+
+    expect plan.expected_cost == mean and plan.worst_case == worst
+  }
+}
