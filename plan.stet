@@ -1,6 +1,6 @@
 // A decision tree that has been checked and priced. The claims on Plan are the package's promises.
 
-part journey
+part journey, outline
 
 import ./check { Flaw, add_costs, branches_of }
 import ./fraction {

@@ -34,3 +34,15 @@ test "a road that can't close is refused" {
   plan = Plan.from_tree(mountain(), try_the_pass())
   expect plan.follow(Set.of([road])) fails ImpossibleClosure { .. }
 }
+
+test "an outline shows each step, and each branch's chance and cost" {
+  plan = Plan.from_tree(mountain(), look([climb], pass, arrive([pass]), give_up()))
+  expect plan.outline().lines() == [
+    "Drive to Gate by road 0.",
+    "If road 1 to Lake is open:",
+    "  Drive to Lake by road 1.",
+    "  Arrive. (chance 3/4, cost 20)",
+    "If it's closed:",
+    "  Give up. (chance 1/4, cost 1010)",
+  ]
+}
