@@ -1,11 +1,11 @@
 // Decides whether a tree is safe to follow, whoever made it, and lists its branches.
 
-import ./fraction { Fraction, same_value }
+import ./fraction { Fraction, Ratio, product_keeps_value }
 import ./rules {
-  agrees, are_independent, can_happen, chance_of, cost_of, end_of, ending_of, has_right_chance,
-  is_safe, route_cost,
+  agrees, are_independent, can_happen, chance_of, cost_of, end_of, ending_of, is_chance_of, is_safe,
+  route_cost,
 }
-import ./tree { Branch, Ending, Sighting, Tree }
+import ./tree { Branch, Sighting, Tree }
 import ./trip { Road, Trip }
 
 // Why a tree was refused. Each number is a road's.
@@ -31,14 +31,20 @@ pub Flaw is Shown {
 
 // Checks a tree, and returns its branches, with the open side of each look first.
 internal fn branches_of(trip: Trip, tree: Tree) -> List<Branch> fails Flaw {
-  branches_from(trip, tree, trip.start, [], 0)
+  branches_from(trip, tree, trip.start, [], Fraction.of(1), 0)
 }
 
-// Does that for the part of a tree that a traveler reaches at `start`, having seen what's in `seen`
-// and paid `spent`.
-fn branches_from(trip: Trip, tree: Tree, start: Str, seen: [Sighting], spent: Int) -> List<Branch>
-    fails Flaw {
-  proved require are_independent(trip.roads, seen)
+// Does that for the part of a tree that a traveler reaches at `start`, with the given chance,
+// having seen what's in `seen` and paid `spent`.
+fn branches_from(
+  trip: Trip,
+  tree: Tree,
+  start: Str,
+  seen: [Sighting],
+  chance: Fraction,
+  spent: Int,
+) -> List<Branch> fails Flaw {
+  proved require is_chance_of(trip.roads, seen, chance)
   claim if succeeds {
     every closed: Set<Int> {
       if can_happen(trip.roads, closed) and agrees(seen, closed) {
@@ -66,7 +72,7 @@ fn branches_from(trip: Trip, tree: Tree, start: Str, seen: [Sighting], spent: In
   }
 
   claim if succeeds {
-    every branch in result { has_right_chance(trip.roads, branch) }
+    every branch in result { is_chance_of(trip.roads, branch.sightings, branch.chance) }
   }
 
   here = check_route(trip.roads, tree.route, start, seen)
@@ -74,15 +80,18 @@ fn branches_from(trip: Trip, tree: Tree, start: Str, seen: [Sighting], spent: In
   match tree.then {
     :arrive => {
       if here != trip.destination { fail Flaw.stops_short(here) }
-      [leaf(trip.roads, seen, cost, :arrived)]
+      [Branch { sightings: seen, chance, cost, ending: :arrived }]
     }
-    :give_up => [leaf(trip.roads, seen, cost + trip.penalty, :gave_up)]
+    :give_up => [Branch { sightings: seen, chance, cost: cost + trip.penalty, ending: :gave_up }]
     :look(look) => {
       check_look(trip.roads, look.road, here, seen)
-      seen_open = seen + [Sighting { road: look.road, is_closed: false }]
-      seen_closed = seen + [Sighting { road: look.road, is_closed: true }]
-      if_open = branches_from(trip, look.if_open, here, seen_open, cost)
-      if_closed = branches_from(trip, look.if_closed, here, seen_closed, cost)
+      open = Sighting { road: look.road, is_closed: false }
+      open_chance = chance_with(trip.roads, seen, chance, open)
+      if_open = branches_from(trip, look.if_open, here, seen + [open], open_chance, cost)
+
+      shut = Sighting { road: look.road, is_closed: true }
+      shut_chance = chance_with(trip.roads, seen, chance, shut)
+      if_closed = branches_from(trip, look.if_closed, here, seen + [shut], shut_chance, cost)
       if_open + if_closed
     }
   }
@@ -128,19 +137,23 @@ internal fn add_costs(roads: [Road], route: [Int]) -> Int {
   route.sum(number => Int(roads[number].cost))
 }
 
-fn leaf(roads: [Road], seen: [Sighting], cost: Int, ending: Ending) -> Branch {
-  proved require are_independent(roads, seen)
-  claim result.sightings == seen and result.cost == cost and result.ending == ending
-  claim has_right_chance(roads, result)
+// Given the chance of what has been seen, returns the chance of seeing `next` too.
+fn chance_with(roads: [Road], seen: [Sighting], chance: Fraction, next: Sighting) -> Fraction {
+  proved require is_chance_of(roads, seen, chance), are_independent(roads, seen + [next])
+  claim is_chance_of(roads, seen + [next], result)
 
-  var chance = Fraction.of(1)
-  for at, sighting in seen {
-    invariant same_value(chance.ratio(), chance_of(roads, seen[..at]))
+  closure = roads[next.road].closure
+  times = if next.is_closed { closure.times } else { closure.out_of - closure.times }
+  factor = Fraction.of(times, closure.out_of)
+  product = chance.mul(factor)
 
-    closure = roads[sighting.road].closure
-    times = if sighting.is_closed { closure.times } else { closure.out_of - closure.times }
-    chance = chance.mul(Fraction.of(times, closure.out_of))
-  }
-
-  Branch { sightings: seen, chance, cost, ending }
+  spec exact = Ratio { top: times, bottom: closure.out_of }
+  proof product_keeps_value(
+    product.ratio(),
+    chance.ratio(),
+    factor.ratio(),
+    chance_of(roads, seen),
+    exact,
+  )
+  product
 }

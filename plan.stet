@@ -7,8 +7,7 @@ import ./fraction {
   Fraction, Ratio, product_keeps_value, ratio_product, same_value, sum_keeps_value,
 }
 import ./rules {
-  agrees, can_happen, cost_of, end_of, ending_of, has_right_chance, is_safe, route_cost,
-  weighted_sum,
+  agrees, can_happen, cost_of, end_of, ending_of, is_chance_of, is_safe, route_cost, weighted_sum,
 }
 import ./tree { Branch, Ending, Tree }
 import ./trip { Road, Trip }
@@ -39,7 +38,7 @@ pub type Plan {
   }
 
   // The expected cost is exactly the weighted sum over the branches.
-  claim every branch in @branches { has_right_chance(@trip.roads, branch) }
+  claim every branch in @branches { is_chance_of(@trip.roads, branch.sightings, branch.chance) }
   claim same_value(@expected_cost.ratio(), weighted_sum(@branches))
 
   // No trip costs more than the worst case, and some branch costs that much.

@@ -1,7 +1,7 @@
 // The terms that the claims use. They describe a traveler who follows a tree on a day when the
 // roads in `closed` are shut, and they call none of the code that they judge.
 
-import ./fraction { Ratio, ratio_product, ratio_sum, same_value }
+import ./fraction { Fraction, Ratio, ratio_product, ratio_sum, same_value }
 import ./tree { Branch, Ending, Sighting, Tree }
 import ./trip { Road, Trip }
 
@@ -86,9 +86,8 @@ internal spec fn chance_of(roads: [Road], sightings: [Sighting]) -> Ratio {
   ratio_product(earlier, Ratio { top: times, bottom: closure.out_of })
 }
 
-internal spec fn has_right_chance(roads: [Road], branch: Branch) -> Bool {
-  are_independent(roads, branch.sightings)
-    and same_value(branch.chance.ratio(), chance_of(roads, branch.sightings))
+internal spec fn is_chance_of(roads: [Road], sightings: [Sighting], chance: Fraction) -> Bool {
+  are_independent(roads, sightings) and same_value(chance.ratio(), chance_of(roads, sightings))
 }
 
 // The sum of each branch's chance times its cost.
