@@ -46,3 +46,10 @@ test "an outline shows each step, and each branch's chance and cost" {
     "  Give up. (chance 1/4, cost 1010)",
   ]
 }
+
+test "any tree is either refused or has chances that add up to 1" (tree: Tree) {
+  plan = Plan.from_tree(mountain(), tree) catch _ { return }
+  var total = Fraction.of(0)
+  for branch in plan.branches { total = total.add(branch.chance) }
+  expect total == Fraction.of(1)
+}
