@@ -83,10 +83,6 @@ internal fn divide_exactly(number: Nat, factor: Nat) -> Nat {
 internal proof fn sum_keeps_value(sum: Ratio, a: Ratio, b: Ratio, same_a: Ratio, same_b: Ratio) {
   require same_value(sum, ratio_sum(a, b)), same_value(a, same_a), same_value(b, same_b)
   claim same_value(sum, ratio_sum(same_a, same_b))
-
-  big.multiply_both_sides(b.bottom * same_b.bottom, a.top * same_a.bottom, same_a.top * a.bottom)
-  big.multiply_both_sides(a.bottom * same_a.bottom, b.top * same_b.bottom, same_b.top * b.bottom)
-  same_value_is_transitive(sum, ratio_sum(a, b), ratio_sum(same_a, same_b))
 }
 
 internal proof fn product_keeps_value(
@@ -98,13 +94,4 @@ internal proof fn product_keeps_value(
 ) {
   require same_value(product, ratio_product(a, b)), same_value(a, same_a), same_value(b, same_b)
   claim same_value(product, ratio_product(same_a, same_b))
-
-  big.multiply_both_sides(b.top * same_b.bottom, a.top * same_a.bottom, same_a.top * a.bottom)
-  big.multiply_both_sides(same_a.top * a.bottom, b.top * same_b.bottom, same_b.top * b.bottom)
-  same_value_is_transitive(product, ratio_product(a, b), ratio_product(same_a, same_b))
-}
-
-proof fn same_value_is_transitive(a: Ratio, b: Ratio, c: Ratio) {
-  require same_value(a, b), same_value(b, c)
-  claim same_value(a, c)
 }

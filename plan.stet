@@ -62,6 +62,7 @@ fn expected_cost_of(branches: [Branch]) -> Fraction {
 
   var total = Fraction.of(0)
   for at, branch in branches {
+    // The total is reduced at each step and the claim's sum isn't, so only their values are equal.
     invariant same_value(total.ratio(), weighted_sum(branches[..at]))
 
     cost = Fraction.of(branch.cost)
