@@ -88,3 +88,14 @@ test "a search that's over its limit fails, and doesn't settle for a worse plan"
   expect plan(mountain(), max_states: 4).tree == try_the_pass()
   expect plan(mountain(), max_states: 3) fails TooManyStates { max_states: 3 }
 }
+
+test "a sure way past side roads is driven without a look, even if it costs just the penalty" {
+  var roads = List<Road>()
+  for at in 0..40 {
+    roads.push(Road { from: "{at}", to: "{at + 1}", cost: 1 })
+    roads.push(Road { from: "{at}", to: "Farm {at}", cost: 1, closure: Chance.percent(50) })
+  }
+
+  trip = Trip { roads, start: "0", destination: "40", penalty: each(40, 1000) }
+  expect plan(trip, max_states: 1).tree == arrive(List.filled_by(40, at => 2 * at))
+}

@@ -28,7 +28,7 @@ type State { at: Size, known: List<Status> }
 // The expected cost is multiplied by `Search.scale`, which makes it a whole number.
 type Value { expected: Nat, worst: Int }
 
-type Choice = give_up | look(Size) | drive_to(Size)
+type Choice = give_up | finish | look(Size) | drive_to(Size)
 type Decision { choice: Choice, value: Value }
 
 // A junction to drive to. It costs `cost` to get there, and at least `floor` to finish that way.
@@ -60,7 +60,6 @@ internal fn best_tree(trip: Trip, max_states: Size) -> Tree fails TooManyStates 
 
 // allow(may-not-terminate): every second call at the latest has seen one more road.
 fn Search.value_of(edit self, state: State) -> Value {
-  if state.at == destination { return @certain(0) }
   if @decisions.get(state) is some(decision) { return decision.value }
 
   if @state_count == @max_states { fail TooManyStates { max_states: @max_states } }
@@ -71,10 +70,9 @@ fn Search.value_of(edit self, state: State) -> Value {
 }
 
 fn Search.decide(edit self, state: State) -> Decision {
-  ways = @known_ways(state)
   var best = Decision { choice: :give_up, value: @certain(@penalty) }
-  if ways[destination] is some(way) and way.cost <= @penalty {
-    best = Decision { choice: :drive_to(destination), value: @certain(way.cost) }
+  if @open_ways(state)[destination] is some(way) and way.cost <= @penalty {
+    best = Decision { choice: :finish, value: @certain(way.cost) }
   }
 
   // If the best that could happen is already certain, there's nothing to gain by looking.
@@ -85,7 +83,7 @@ fn Search.decide(edit self, state: State) -> Decision {
     return Decision { choice: :look(risk), value: @value_of_look(state, risk) }
   }
 
-  for stop in @stops(state, ways, floors) {
+  for stop in @stops(state, floors) {
     if not @certain(stop.floor).is_better_than(best.value) { break }
     rest = @value_of(State { at: stop.at, known: copy state.known })
     value = @certain(stop.cost).add(rest)
@@ -112,27 +110,31 @@ fn Search.floors(self, known: [Status]) -> List<Int> {
   ways.map(way => min(way?.cost else @penalty, @penalty))
 }
 
-// Returns the cheapest way to each junction by roads that are known to be open. No way goes on from
-// another junction that has something to see, since stopping to look can't make a plan worse.
-fn Search.known_ways(self, state: State) -> List<Way?> {
+// Returns the cheapest way to each junction by roads that are known to be open.
+fn Search.open_ways(self, state: State) -> List<Way?> {
+  @junctions.ways(state.at, :from_origin, link => status_of(link, state.known) == :open)
+}
+
+// The same, but no way goes on from a junction that has something to see, since stopping there to
+// look can't make a plan worse.
+fn Search.ways_to_stops(self, state: State) -> List<Way?> {
   @junctions.ways(state.at, :from_origin, link => {
-    status_of(link, state.known) == :open
-      and (link.from == state.at or not @has_unseen(link.from, state.known))
+    status_of(link, state.known) == :open and not @has_unseen(link.from, state.known)
   })
 }
 
 // Returns the most promising unseen road here. If it's open, the others may not matter.
 fn Search.next_look(self, state: State, floors: [Int]) -> Size? {
+  links = @junctions.links
   unseen = @junctions.all[state.at].exits.filter(index => @is_unseen(index, state.known))
-  index =
-    try unseen.min_by(index => @junctions.links[index].cost + floors[@junctions.links[index].to])
-  @junctions.links[index].risk
+  best = try unseen.min_by(index => links[index].cost + floors[links[index].to])
+  links[best].risk
 }
 
 // Returns the junctions that are in reach and have something to see, the most promising first.
-fn Search.stops(self, state: State, ways: [Way?], floors: [Int]) -> List<Stop> {
+fn Search.stops(self, state: State, floors: [Int]) -> List<Stop> {
   var stops = List<Stop>()
-  for at, found in ways {
+  for at, found in @ways_to_stops(state) {
     if found is some(way) and @has_unseen(at, state.known) {
       stops.push(Stop { at, cost: way.cost, floor: way.cost + floors[at] })
     }
@@ -153,14 +155,13 @@ fn Search.is_unseen(self, link: Size, known: [Status]) -> Bool {
 // Writes out the decisions that follow from a state that has been searched.
 // allow(may-not-terminate): it retraces calls of `value_of` that have returned.
 fn Search.tree_from(self, state: State) -> Tree {
-  if state.at == destination { return Tree { then: :arrive } }
-
   decision = @decisions.get(state) else panic("a state that's chosen has been searched")
   match decision.choice {
     :give_up => Tree { then: :give_up }
+    :finish => Tree { route: @junctions.route_to(destination, @open_ways(state)), then: :arrive }
     :drive_to(to) => {
       var rest = @tree_from(State { at: to, known: copy state.known })
-      rest.route = @junctions.route_to(to, @known_ways(state)) + rest.route
+      rest.route = @junctions.route_to(to, @ways_to_stops(state)) + rest.route
       rest
     }
     :look(risk) => {
