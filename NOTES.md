@@ -18,3 +18,11 @@
 
 ## Other rules
 - A road stays open or closed for the whole trip, in both directions. Looking at it is free.
+- Of plans with the same expected cost, one with the lowest worst case is chosen.
+- If a way that's known to be open costs exactly the penalty, the traveler drives it and doesn't
+  give up.
+- A look whose two sides are the same is left out of the tree.
+- A destination that has roads but can't be reached gets a plan to give up, and isn't an error.
+- Names of places are compared exactly, so "home" isn't "Home".
+- Twin roads between two places, roads that loop back and roads that cost 0 are all allowed.
+- A penalty is from 0 to 2^62, so that a total always fits in an Int.
