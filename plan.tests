@@ -1,5 +1,5 @@
 import ./samples { arrive, climb, give_up, look, mountain, pass, try_the_pass, valley }
-import ./trip { Chance }
+import ./trip { Chance, Road }
 
 test "a gamble is priced exactly" {
   plan = Plan.from_tree(mountain(Chance { times: 1, out_of: 3 }), try_the_pass())
@@ -44,6 +44,45 @@ test "an outline shows each step, and each branch's chance and cost" {
     "  Arrive. (chance 3/4, cost 20)",
     "If it's closed:",
     "  Give up. (chance 1/4, cost 1010)",
+  ]
+}
+
+// This is README.md's example.
+test "an outline turns back from where the look was made" {
+  expect Plan.from_tree(mountain(), try_the_pass()).outline() == """
+    Drive to Gate by road 0.
+    If road 1 to Lake is open:
+      Drive to Lake by road 1.
+      Arrive. (chance 3/4, cost 20)
+    If it's closed:
+      Drive to Home by road 0.
+      Drive to Lake by road 2.
+      Arrive. (chance 1/4, cost 70)
+
+    """
+}
+
+test "an outline indents looks inside looks, and gives each leaf its own branch" {
+  var trip = mountain()
+  trip.roads[valley].closure = Chance { times: 1, out_of: 3 }
+  trip.roads.push(Road { from: "Lake", to: "Gate", cost: 15, closure: Chance.percent(50) })
+  tunnel = look([], 3, arrive([3]), give_up())
+  tree = look([], valley, look([climb], pass, arrive([pass]), tunnel), give_up())
+
+  expect Plan.from_tree(trip, tree).outline().lines() == [
+    "If road 2 to Lake is open:",
+    "  Drive to Gate by road 0.",
+    "  If road 1 to Lake is open:",
+    "    Drive to Lake by road 1.",
+    "    Arrive. (chance 1/2, cost 20)",
+    "  If it's closed:",
+    "    If road 3 to Lake is open:",
+    "      Drive to Lake by road 3.",
+    "      Arrive. (chance 1/12, cost 25)",
+    "    If it's closed:",
+    "      Give up. (chance 1/12, cost 1010)",
+    "If it's closed:",
+    "  Give up. (chance 1/3, cost 1000)",
   ]
 }
 

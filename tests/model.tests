@@ -2,7 +2,7 @@
 // time, may skip any look, and knows nothing of junctions or bounds.
 
 import detours { Chance, Fraction, Road, Trip, UnknownPlace }
-import random
+import ./trips { every_day, random_trip }
 
 // `expected` is multiplied by the `out_of` of each road that hasn't been seen. As a pair, the two
 // compare as plans do.
@@ -111,28 +111,6 @@ test "any small map gets the best plan" (map: SmallMap, start: Place, end: Place
   expect_best(Trip { roads, start: "{start}", destination: "{end}", penalty })
 }
 
-// Roads join places whose numbers are close, and the uncertain ones are cheap, so that most plans
-// have to gamble. With a low `dearest`, many choices tie.
-fn random_trip(seed: Int, dearest: Int) -> Trip {
-  var rng = random.new(u64(seed)), roads = List<Road>()
-  for number in 0..11 {
-    from = if number < 6 { number } else { rng.below(6) }
-    to = min(from + 1 + rng.below(3), 6)
-    is_one_way = rng.below(5) == 0
-    if number % 2 == 0 {
-      cost = u32(rng.below(3 * dearest))
-      roads.push(Road { from: "{from}", to: "{to}", cost, is_one_way })
-    } else {
-      out_of = 2 + rng.below(6)
-      closure = Chance { times: 1 + rng.below(out_of - 1), out_of }
-      cost = u32(rng.below(dearest))
-      roads.push(Road { from: "{from}", to: "{to}", cost, closure, is_one_way })
-    }
-  }
-
-  Trip { roads, start: "0", destination: "6", penalty: rng.below(12 * dearest) }
-}
-
 test "maps with several gambles get the best plan" {
   set_time_limit(120s)
   dearest = each(3, 50)
@@ -149,18 +127,8 @@ test "the expected cost and worst case are those of living through every combina
     trip = random_trip(seed, 50)
     plan = detours.plan(trip)
 
-    var days: List<(Set<Int>, Fraction)> = [(Set(), Fraction.of(1))]
-    for number, road in trip.roads {
-      Chance { times, out_of } = road.closure
-      if times == 0 { continue }
-      days = days.flat_map(((closed, chance)) => [
-        (closed, chance.mul(Fraction.of(out_of - times, out_of))),
-        (closed.union(Set.of([number])), chance.mul(Fraction.of(times, out_of))),
-      ])
-    }
-
     var mean = Fraction.of(0), worst = 0
-    for (closed, chance) in days {
+    for (closed, chance) in every_day(trip) {
       cost = plan.follow(closed).cost
       mean = mean.add(chance.mul(Fraction.of(cost)))
       worst = max(worst, cost)

@@ -1,0 +1,41 @@
+// Made-up trips that the tests in this folder share.
+
+import detours { Chance, Fraction, Road, Trip }
+import random
+
+// Roads join places whose numbers are close, and the uncertain ones are cheap, so that most plans
+// have to gamble. With a low `dearest`, many choices tie.
+pub fn random_trip(seed: Int, dearest: Int) -> Trip {
+  var rng = random.new(u64(seed)), roads = List<Road>()
+  for number in 0..11 {
+    from = if number < 6 { number } else { rng.below(6) }
+    to = min(from + 1 + rng.below(3), 6)
+    is_one_way = rng.below(5) == 0
+    if number % 2 == 0 {
+      cost = u32(rng.below(3 * dearest))
+      roads.push(Road { from: "{from}", to: "{to}", cost, is_one_way })
+    } else {
+      out_of = 2 + rng.below(6)
+      closure = Chance { times: 1 + rng.below(out_of - 1), out_of }
+      cost = u32(rng.below(dearest))
+      roads.push(Road { from: "{from}", to: "{to}", cost, closure, is_one_way })
+    }
+  }
+
+  Trip { roads, start: "0", destination: "6", penalty: rng.below(12 * dearest) }
+}
+
+// Returns each combination of closures that can happen, with its chance.
+pub fn every_day(trip: Trip) -> List<(Set<Int>, Fraction)> {
+  var days: List<(Set<Int>, Fraction)> = [(Set(), Fraction.of(1))]
+  for number, road in trip.roads {
+    Chance { times, out_of } = road.closure
+    if times == 0 { continue }
+    days = days.flat_map(((closed, chance)) => [
+      (closed, chance.mul(Fraction.of(out_of - times, out_of))),
+      (closed.union(Set.of([number])), chance.mul(Fraction.of(times, out_of))),
+    ])
+  }
+
+  days.filter(((_, chance)) => chance != Fraction.of(0))
+}
