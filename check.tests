@@ -62,3 +62,15 @@ test "a tree has a branch for each leaf" {
     },
   ]
 }
+
+test "a flaw says what's wrong, and where" {
+  (tree, text) = each(
+    (arrive([7]), "there's no road 7"),
+    (arrive([pass]), "road 1 can't be entered from where the traveler is"),
+    (arrive([climb, pass]), "road 1 is driven though it may be closed"),
+    (look([], valley, give_up(), give_up()), "road 2 is looked at though its state is known"),
+    (arrive([climb]), "the traveler is said to arrive at Gate, which isn't the destination"),
+  )
+
+  expect flaw(tree).map(found => "{found}") == text
+}

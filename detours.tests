@@ -65,6 +65,8 @@ test "a misspelled place is refused" {
   expect plan(Trip { ..mountain(), destination: "Lak" }) fails UnknownPlace { name: "Lak" }
 }
 
+expect "{UnknownPlace { name: "Lak" }}" == "no road begins or ends at Lak"
+
 test "roads that can't matter aren't searched" {
   var trip = mountain()
   for farm in 0..60 {
@@ -88,6 +90,9 @@ test "a search that's over its limit fails, and doesn't settle for a worse plan"
   expect plan(mountain(), max_states: 4).tree == try_the_pass()
   expect plan(mountain(), max_states: 3) fails TooManyStates { max_states: 3 }
 }
+
+expect "{TooManyStates { max_states: 3 }}"
+  == "the search needs more than 3 states, which is max_states"
 
 test "a sure way past side roads is driven without a look, even if it costs just the penalty" {
   var roads = List<Road>()

@@ -32,8 +32,10 @@ test "giving up costs the penalty on top of the drive" {
 test "a road that can't close is refused" {
   road = each(climb, -1, 3)
   plan = Plan.from_tree(mountain(), try_the_pass())
-  expect plan.follow(Set.of([road])) fails ImpossibleClosure { .. }
+  expect plan.follow(Set.of([road])) fails ImpossibleClosure(refusal) and refusal.road == road
 }
+
+expect "{ImpossibleClosure { road: 3 }}" == "road 3 can't be closed"
 
 test "an outline shows each step, and each branch's chance and cost" {
   plan = Plan.from_tree(mountain(), look([climb], pass, arrive([pass]), give_up()))
