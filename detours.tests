@@ -104,3 +104,26 @@ test "a sure way past side roads is driven without a look, even if it costs just
   trip = Trip { roads, start: "0", destination: "40", penalty: each(40, 1000) }
   expect plan(trip, max_states: 1).tree == arrive(List.filled_by(40, at => 2 * at))
 }
+
+test "a way that costs just the penalty is driven after a road has been seen open too" {
+  closure = Chance.percent(50)
+  roads: List<Road> = [
+    Road { from: "A", to: "B", cost: 1, closure },
+    Road { from: "B", to: "C", cost: 1, closure },
+    Road { from: "B", to: "C", cost: 20 },
+  ]
+
+  best = plan(Trip { roads, start: "A", destination: "C", penalty: 20 })
+  expect best.tree == look([], 0, look([0], 1, arrive([1]), arrive([2])), give_up())
+}
+
+test "a sure stretch can cost more than a u32" {
+  roads: List<Road> = [
+    Road { from: "A", to: "B", cost: 3_000_000_000 },
+    Road { from: "B", to: "C", cost: 3_000_000_000 },
+  ]
+
+  trip = Trip { roads, start: "A", destination: "C", penalty: 6_000_000_000 }
+  expect plan(trip).tree == arrive([0, 1]) and plan(trip).worst_case == 6_000_000_000
+  expect plan(Trip { ..trip, penalty: each(5_000_000_000, 5_999_999_999) }).tree == give_up()
+}

@@ -1,7 +1,7 @@
 // Compares `plan` with a slow model that's written from the spec. The model moves one road at a
 // time, may skip any look, and knows nothing of junctions or bounds.
 
-import detours { Chance, Fraction, Road, Trip, UnknownPlace }
+import detours { Chance, Fraction, Road, Tree, Trip, UnknownPlace }
 import ./trips { every_day, random_trip }
 
 // `expected` is multiplied by the `out_of` of each road that hasn't been seen. As a pair, the two
@@ -91,6 +91,47 @@ fn expect_best(trip: Trip) {
   plan = detours.plan(trip)
   expect plan.expected_cost == Fraction.of(expected, scale_of(trip, known))
   expect plan.worst_case == worst
+  expect_ties_settled(trip, plan.tree, trip.start, known.map(is_closed => is_closed == false))
+}
+
+// Costs alone don't show these two rules: no look has two sides that are the same, and nobody gives
+// up while a way that's known to be open costs no more than the penalty.
+fn expect_ties_settled(trip: Trip, tree: Tree, start: Str, is_open: [Bool]) {
+  var here = start
+  for number in tree.route {
+    here = trip.roads[number].leads_from(here) else panic("a plan's roads join up")
+  }
+
+  match tree.then {
+    :arrive => {}
+    :give_up => if cheapest_open_way(trip, here, is_open) is some(cost) {
+      expect cost > trip.penalty
+    }
+    :look(look) => {
+      expect look.if_open != look.if_closed
+      expect_ties_settled(trip, look.if_closed, here, is_open)
+
+      var after = copy is_open
+      after[look.road] = true
+      expect_ties_settled(trip, look.if_open, here, after)
+    }
+  }
+}
+
+fn cheapest_open_way(trip: Trip, start: Str, is_open: [Bool]) -> Int? {
+  var costs = Map<Text, Int>()
+  costs[start] = 0
+  for _ in trip.roads {
+    for number, road in trip.roads {
+      if not is_open[number] { continue }
+      for (from, to) in directions(road) {
+        cost = road.cost + (costs.get(from) else continue)
+        costs[to] = min(cost, costs.get(to) else cost)
+      }
+    }
+  }
+
+  costs.get(trip.destination)
 }
 
 type Place = Int where 0 <= it < 4
@@ -111,10 +152,22 @@ test "any small map gets the best plan" (map: SmallMap, start: Place, end: Place
   expect_best(Trip { roads, start: "{start}", destination: "{end}", penalty })
 }
 
+// With the highest `dearest`, two roads in a row often cost more than a u32.
 test "maps with several gambles get the best plan" {
   set_time_limit(120s)
-  dearest = each(3, 50)
+  dearest = each(3, 50, 1_400_000_000)
   for seed in 0..200 { expect_best(random_trip(seed, dearest)) }
+}
+
+// A random penalty seldom ties with a way that's found partway through a trip.
+test "ties are settled by the rules, whatever the penalty" {
+  for seed in 0..200 {
+    for penalty in 0..12 {
+      trip = Trip { ..random_trip(seed, 3), penalty }
+      is_open = trip.roads.map(road => road.closure.times == 0)
+      expect_ties_settled(trip, detours.plan(trip).tree, trip.start, is_open)
+    }
+  }
 }
 
 test "those maps do make plans branch" {
