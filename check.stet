@@ -46,7 +46,7 @@ fn branches_from(
 ) -> List<Branch> fails Flaw {
   proved require is_chance_of(trip.roads, seen, chance)
   claim if succeeds {
-    every closed: Set<Int> {
+    every closed: SpecSet<Int> {
       if can_happen(trip.roads, closed) and agrees(seen, closed) {
         is_safe(trip, tree, start, closed)
       }
@@ -54,13 +54,13 @@ fn branches_from(
   }
 
   claim if succeeds {
-    every closed: Set<Int> {
+    every closed: SpecSet<Int> {
       result.count(branch => agrees(branch.sightings, closed)) == Int(agrees(seen, closed))
     }
   }
 
   claim if succeeds {
-    every closed: Set<Int> {
+    every closed: SpecSet<Int> {
       every branch in result {
         if agrees(branch.sightings, closed) {
           agrees(seen, closed)

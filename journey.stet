@@ -14,16 +14,18 @@ pub ImpossibleClosure is Shown {
 
 // Returns how the plan turns out if just these roads are closed.
 pub fn Plan.follow(self, closed: Set<Int>) -> Journey fails ImpossibleClosure {
+  spec day = SpecSet.of(closed.keys())
+
   claim succeeds == every number in closed {
     @trip.roads.get(number) is some(road) and road.closure.times > 0
   }
 
   claim if succeeds {
-    is_completed(@trip, @trip.start, closed, result) and result.cost <= @worst_case
+    is_completed(@trip, @trip.start, day, result) and result.cost <= @worst_case
   }
 
   claim if succeeds {
-    result.cost == cost_of(@trip, @tree, closed) and result.ending == ending_of(@tree, closed)
+    result.cost == cost_of(@trip, @tree, day) and result.ending == ending_of(@tree, day)
   }
 
   for number in closed {
@@ -36,7 +38,7 @@ pub fn Plan.follow(self, closed: Set<Int>) -> Journey fails ImpossibleClosure {
 
 // The route joins up and avoids every closed road. Either it ends at the destination, or the
 // penalty is added to its cost.
-spec fn is_completed(trip: Trip, start: Str, closed: Set<Int>, journey: Journey) -> Bool {
+spec fn is_completed(trip: Trip, start: Str, closed: SpecSet<Int>, journey: Journey) -> Bool {
   end = end_of(trip.roads, journey.route, start) else return false
   if any number in journey.route { closed.has(number) } { return false }
 
@@ -48,9 +50,11 @@ spec fn is_completed(trip: Trip, start: Str, closed: Set<Int>, journey: Journey)
 }
 
 fn walk(trip: Trip, tree: Tree, closed: Set<Int>) -> Journey {
-  claim result.cost == cost_of(trip, tree, closed) and result.ending == ending_of(tree, closed)
+  spec day = SpecSet.of(closed.keys())
+
+  claim result.cost == cost_of(trip, tree, day) and result.ending == ending_of(tree, day)
   claim every start: Text {
-    if is_safe(trip, tree, start, closed) { is_completed(trip, start, closed, result) }
+    if is_safe(trip, tree, start, day) { is_completed(trip, start, day, result) }
   }
 
   rest = match tree.then {

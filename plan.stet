@@ -7,9 +7,10 @@ import ./fraction {
   Fraction, Ratio, product_keeps_value, ratio_product, same_value, sum_keeps_value,
 }
 import ./rules {
-  agrees, can_happen, cost_of, end_of, ending_of, is_chance_of, is_safe, route_cost, weighted_sum,
+  agrees, are_independent, can_happen, cost_of, end_of, ending_of, has_a_chance, is_chance_of,
+  is_safe, route_cost, weighted_sum,
 }
-import ./tree { Branch, Ending, Tree }
+import ./tree { Branch, Ending, Sighting, Tree }
 import ./trip { Road, Trip }
 
 pub type Plan {
@@ -21,15 +22,15 @@ pub type Plan {
 }
   // Whichever roads are closed, the traveler sees a road before acting on it, drives no closed
   // road, and arrives or gives up.
-  claim every closed: Set<Int> {
+  claim every closed: SpecSet<Int> {
     if can_happen(@trip.roads, closed) { is_safe(@trip, @tree, @trip.start, closed) }
   }
 
   // Each combination of closures belongs to exactly one branch, which says how it turns out.
-  claim every closed: Set<Int> {
+  claim every closed: SpecSet<Int> {
     @branches.count(branch => agrees(branch.sightings, closed)) == 1
   }
-  claim every closed: Set<Int> {
+  claim every closed: SpecSet<Int> {
     every branch in @branches {
       if agrees(branch.sightings, closed) {
         branch.cost == cost_of(@trip, @tree, closed) and branch.ending == ending_of(@tree, closed)
@@ -41,9 +42,12 @@ pub type Plan {
   claim every branch in @branches { is_chance_of(@trip.roads, branch.sightings, branch.chance) }
   claim same_value(@expected_cost.ratio(), weighted_sum(@branches))
 
-  // No trip costs more than the worst case, and some branch costs that much.
-  claim every closed: Set<Int> { cost_of(@trip, @tree, closed) <= @worst_case }
+  // No trip costs more than the worst case, and some trip that can happen costs just that.
+  claim every closed: SpecSet<Int> { cost_of(@trip, @tree, closed) <= @worst_case }
   claim any branch in @branches { branch.cost == @worst_case }
+  claim any closed: SpecSet<Int> {
+    has_a_chance(@trip.roads, closed) and cost_of(@trip, @tree, closed) == @worst_case
+  }
 
 // Checks and prices any tree, such as one that was written by hand.
 pub fn Plan.from_tree(take trip: Trip, take tree: Tree) -> Plan fails Flaw {
@@ -53,8 +57,33 @@ pub fn Plan.from_tree(take trip: Trip, take tree: Tree) -> Plan fails Flaw {
 
   branches = branches_of(trip, tree)
   expected_cost = expected_cost_of(branches)
-  worst_case = branches.max_by(branch => branch.cost)?.cost else panic("a tree has a leaf")
+  dearest = branches.max_by(branch => branch.cost) else panic("a tree has a leaf")
+  worst_case = dearest.cost
+
+  spec worst_day = day_with(trip.roads, dearest.sightings)
+  prove has_a_chance(trip.roads, worst_day) and cost_of(trip, tree, worst_day) == worst_case
   Plan { trip, tree, branches, expected_cost, worst_case }
+}
+
+// A combination of closures that gives these sightings.
+spec fn day_with(roads: [Road], sightings: [Sighting]) -> SpecSet<Int> {
+  claim if are_independent(roads, sightings) {
+    has_a_chance(roads, result) and agrees(sightings, result)
+  }
+
+  closed = range_list(0, roads.size).filter(number => {
+    roads[number].is_always_closed()
+      or any sighting in sightings { sighting.road == number and sighting.is_closed }
+  })
+
+  prove every number in 0..roads.size { range_list(0, roads.size)[number] == number }
+  prove every number in 0..roads.size {
+    closed.has(number)
+      == (roads[number].is_always_closed()
+        or any sighting in sightings { sighting.road == number and sighting.is_closed })
+  }
+
+  SpecSet.of(closed)
 }
 
 fn expected_cost_of(branches: [Branch]) -> Fraction {

@@ -6,13 +6,25 @@ import ./tree { Branch, Ending, Sighting, Tree }
 import ./trip { Road, Trip }
 
 // No road is closed that has no chance of it.
-internal spec fn can_happen(roads: [Road], closed: Set<Int>) -> Bool {
+internal spec fn can_happen(roads: [Road], closed: SpecSet<Int>) -> Bool {
   every number in 0..roads.size {
     if closed.has(number) { roads[number].closure.times > 0 }
   }
 }
 
-internal spec fn agrees(sightings: [Sighting], closed: Set<Int>) -> Bool {
+// The chance of just this combination isn't 0. Unlike `can_happen`, it has to close the roads that
+// are always closed, and it can't name a road that doesn't exist.
+internal spec fn has_a_chance(roads: [Road], closed: SpecSet<Int>) -> Bool {
+  (every number in closed.keys() { 0 <= number < roads.size })
+    and every number, road in roads { times_of(road, closed.has(number)) > 0 }
+}
+
+// How many times the road is closed, or else open, out of its chance's `out_of`.
+internal spec fn times_of(road: Road, is_closed: Bool) -> Int {
+  if is_closed { road.closure.times } else { road.closure.out_of - road.closure.times }
+}
+
+internal spec fn agrees(sightings: [Sighting], closed: SpecSet<Int>) -> Bool {
   every sighting in sightings { sighting.is_closed == closed.has(sighting.road) }
 }
 
@@ -32,7 +44,7 @@ internal spec fn end_of(roads: [Road], route: [Int], start: Str) -> Str? {
 
 // The traveler drives only open roads that join up, looks only at a road that's in front of them,
 // and either gives up or stops at the destination.
-internal spec fn is_safe(trip: Trip, tree: Tree, start: Str, closed: Set<Int>) -> Bool {
+internal spec fn is_safe(trip: Trip, tree: Tree, start: Str, closed: SpecSet<Int>) -> Bool {
   here = end_of(trip.roads, tree.route, start) else return false
   if any number in tree.route { closed.has(number) } { return false }
 
@@ -50,7 +62,7 @@ internal spec fn route_cost(roads: [Road], route: [Int]) -> Int {
 }
 
 // What the traveler pays in all.
-internal spec fn cost_of(trip: Trip, tree: Tree, closed: Set<Int>) -> Int {
+internal spec fn cost_of(trip: Trip, tree: Tree, closed: SpecSet<Int>) -> Int {
   route_cost(trip.roads, tree.route) + match tree.then {
     :arrive => 0
     :give_up => trip.penalty
@@ -59,7 +71,7 @@ internal spec fn cost_of(trip: Trip, tree: Tree, closed: Set<Int>) -> Int {
   }
 }
 
-internal spec fn ending_of(tree: Tree, closed: Set<Int>) -> Ending {
+internal spec fn ending_of(tree: Tree, closed: SpecSet<Int>) -> Ending {
   match tree.then {
     :arrive => :arrived
     :give_up => :gave_up
