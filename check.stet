@@ -1,5 +1,6 @@
 // Decides whether a tree is safe to follow, whoever made it, and lists its branches.
 
+import ./days { days_with, look_splits_days }
 import ./fraction { Fraction, Ratio, product_keeps_value }
 import ./rules {
   agrees, are_independent, can_happen, chance_of, cost_of, end_of, ending_of, is_chance_of, is_safe,
@@ -75,6 +76,10 @@ fn branches_from(
     every branch in result { is_chance_of(trip.roads, branch.sightings, branch.chance) }
   }
 
+  claim if succeeds {
+    result.sum(branch => days_with(trip.roads, branch.sightings)) == days_with(trip.roads, seen)
+  }
+
   here = check_route(trip.roads, tree.route, start, seen)
   cost = spent + add_costs(trip.roads, tree.route)
   match tree.then {
@@ -85,6 +90,8 @@ fn branches_from(
     :give_up => [Branch { sightings: seen, chance, cost: cost + trip.penalty, ending: :gave_up }]
     :look(look) => {
       check_look(trip.roads, look.road, here, seen)
+      proof look_splits_days(trip.roads, seen, look.road)
+
       open = Sighting { road: look.road, is_closed: false }
       open_chance = chance_with(trip.roads, seen, chance, open)
       if_open = branches_from(trip, look.if_open, here, seen + [open], open_chance, cost)

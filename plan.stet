@@ -3,12 +3,13 @@
 part journey, outline
 
 import ./check { Flaw, add_costs, branches_of }
+import ./days { chances_add_as_days }
 import ./fraction {
   Fraction, Ratio, product_keeps_value, ratio_product, same_value, sum_keeps_value,
 }
 import ./rules {
   agrees, are_independent, can_happen, cost_of, end_of, ending_of, has_a_chance, is_chance_of,
-  is_safe, route_cost, weighted_sum,
+  is_safe, route_cost, total_chance, weighted_sum,
 }
 import ./tree { Branch, Ending, Sighting, Tree }
 import ./trip { Road, Trip }
@@ -38,8 +39,9 @@ pub type Plan {
     }
   }
 
-  // The expected cost is exactly the weighted sum over the branches.
+  // The branches' chances add up to 1, and the expected cost is exactly their weighted sum.
   claim every branch in @branches { is_chance_of(@trip.roads, branch.sightings, branch.chance) }
+  claim same_value(total_chance(@branches), Ratio { top: 1, bottom: 1 })
   claim same_value(@expected_cost.ratio(), weighted_sum(@branches))
 
   // No trip costs more than the worst case, and some trip that can happen costs just that.
@@ -56,6 +58,8 @@ pub fn Plan.from_tree(take trip: Trip, take tree: Tree) -> Plan fails Flaw {
   }
 
   branches = branches_of(trip, tree)
+  proof chances_add_as_days(trip.roads, branches)
+
   expected_cost = expected_cost_of(branches)
   dearest = branches.max_by(branch => branch.cost) else panic("a tree has a leaf")
   worst_case = dearest.cost

@@ -102,6 +102,11 @@ internal spec fn is_chance_of(roads: [Road], sightings: [Sighting], chance: Frac
   are_independent(roads, sightings) and same_value(chance.ratio(), chance_of(roads, sightings))
 }
 
+internal spec fn total_chance(branches: [Branch]) -> Ratio {
+  last = branches.last() else return Ratio { top: 0, bottom: 1 }
+  ratio_sum(total_chance(branches[..branches.size - 1]), last.chance.ratio())
+}
+
 // The sum of each branch's chance times its cost.
 internal spec fn weighted_sum(branches: [Branch]) -> Ratio {
   last = branches.last() else return Ratio { top: 0, bottom: 1 }

@@ -6,6 +6,7 @@
 // search ends. It skips a choice that would lose even if every unseen road were open.
 
 import big { Nat }
+import ./days { Status }
 import ./fraction { divide_exactly }
 import ./junctions { Junctions, Link, Way, destination }
 import ./tree { Look, Tree }
@@ -19,8 +20,6 @@ pub TooManyStates is Shown {
     "the search needs more than {@max_states} states, which is max_states"
   }
 }
-
-type Status = unseen | open | closed
 
 // `known` has a status for each of the junctions' risks.
 type State { at: Size, known: List<Status> }
