@@ -4,7 +4,7 @@ import ./days { days_with, look_splits_days }
 import ./fraction { Fraction, Ratio, product_keeps_value }
 import ./rules {
   agrees, are_independent, can_happen, chance_of, cost_of, end_of, ending_of, is_chance_of, is_safe,
-  route_cost,
+  is_sure, is_well_formed, route_cost,
 }
 import ./tree { Branch, Sighting, Tree }
 import ./trip { Road, Trip }
@@ -46,6 +46,7 @@ fn branches_from(
   spent: Int,
 ) -> List<Branch> fails Flaw {
   proved require is_chance_of(trip.roads, seen, chance)
+  claim succeeds == is_well_formed(trip, tree, start, seen)
   claim if succeeds {
     every closed: SpecSet<Int> {
       if can_happen(trip.roads, closed) and agrees(seen, closed) {
@@ -116,21 +117,32 @@ fn check_look(roads: [Road], number: Int, here: Str, seen: [Sighting]) fails Fla
 
 // Returns where the route ends.
 fn check_route(roads: [Road], route: [Int], start: Str, seen: [Sighting]) -> Str fails Flaw {
+  claim succeeds
+    == (end_of(roads, route, start) is not none
+      and every number in route { is_sure(roads, number, seen) })
   claim if succeeds { end_of(roads, route, start) == result }
-  claim if succeeds {
-    every number in route { is_known_open(roads, number, seen) }
-  }
 
   var here = start
   for at, number in route {
     invariant end_of(roads, route[..at], start) == here
 
+    proof route_begins(roads, route, start, at + 1)
     road = roads.get(number) else fail Flaw.no_such_road(number)
     here = road.leads_from(here) else fail Flaw.out_of_reach(number)
     if not is_known_open(roads, number, seen) { fail Flaw.may_be_closed(number) }
   }
 
   here
+}
+
+// If a route joins up, so does its beginning.
+proof fn route_begins(roads: [Road], route: [Int], start: Str, size: Int) {
+  require 0 <= size <= route.size
+  claim if end_of(roads, route, start) is not none {
+    end_of(roads, route[..size], start) is not none
+  }
+
+  if size < route.size { route_begins(roads, route[..route.size - 1], start, size) }
 }
 
 fn is_known_open(roads: [Road], number: Int, seen: [Sighting]) -> Bool {

@@ -9,7 +9,7 @@ import ./fraction {
 }
 import ./rules {
   agrees, are_independent, can_happen, cost_of, end_of, ending_of, has_a_chance, is_chance_of,
-  is_safe, route_cost, total_chance, weighted_sum,
+  is_safe, is_well_formed, route_cost, total_chance, weighted_sum,
 }
 import ./tree { Branch, Ending, Sighting, Tree }
 import ./trip { Road, Trip }
@@ -26,6 +26,7 @@ pub type Plan {
   claim every closed: SpecSet<Int> {
     if can_happen(@trip.roads, closed) { is_safe(@trip, @tree, @trip.start, closed) }
   }
+  claim is_well_formed(@trip, @tree, @trip.start, [])
 
   // Each combination of closures belongs to exactly one branch, which says how it turns out.
   claim every closed: SpecSet<Int> {
@@ -53,6 +54,7 @@ pub type Plan {
 
 // Checks and prices any tree, such as one that was written by hand.
 pub fn Plan.from_tree(take trip: Trip, take tree: Tree) -> Plan fails Flaw {
+  claim succeeds == is_well_formed(trip, tree, trip.start, [])
   claim if succeeds {
     identical(result.trip, old trip) and identical(result.tree, old tree)
   }

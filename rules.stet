@@ -2,7 +2,7 @@
 // roads in `closed` are shut, and they call none of the code that they judge.
 
 import ./fraction { Fraction, Ratio, ratio_product, ratio_sum, same_value }
-import ./tree { Branch, Ending, Sighting, Tree }
+import ./tree { Branch, Ending, Look, Sighting, Tree }
 import ./trip { Road, Trip }
 
 // No road is closed that has no chance of it.
@@ -55,6 +55,42 @@ internal spec fn is_safe(trip: Trip, tree: Tree, start: Str, closed: SpecSet<Int
     :look(look) if closed.has(look.road) => is_safe(trip, look.if_closed, here, closed)
     :look(look) => is_safe(trip, look.if_open, here, closed)
   }
+}
+
+// The same rules, as they look to a traveler who knows only what's in `seen`. They drive only roads
+// that they know to be open, and look only at a road that could be either open or closed.
+internal spec fn is_well_formed(trip: Trip, tree: Tree, start: Str, seen: [Sighting]) -> Bool {
+  here = end_of(trip.roads, tree.route, start) else return false
+  if any number in tree.route { not is_sure(trip.roads, number, seen) } { return false }
+
+  match tree.then {
+    :arrive => here == trip.destination
+    :give_up => true
+    :look(look) => far_end(trip.roads, look.road, here) is not none
+      and is_in_doubt(trip.roads, look.road, seen)
+      and is_well_formed(trip, look.if_open, here, seen + [seen_open(look)])
+      and is_well_formed(trip, look.if_closed, here, seen + [seen_closed(look)])
+  }
+}
+
+internal spec fn seen_open(look: Look) -> Sighting {
+  Sighting { road: look.road, is_closed: false }
+}
+
+internal spec fn seen_closed(look: Look) -> Sighting {
+  Sighting { road: look.road, is_closed: true }
+}
+
+internal spec fn is_sure(roads: [Road], number: Int, seen: [Sighting]) -> Bool {
+  road = roads.get(number) else return false
+  road.closure.times == 0
+    or any sighting in seen { sighting.road == number and not sighting.is_closed }
+}
+
+internal spec fn is_in_doubt(roads: [Road], number: Int, seen: [Sighting]) -> Bool {
+  road = roads.get(number) else return false
+  0 < road.closure.times < road.closure.out_of
+    and every sighting in seen { sighting.road != number }
 }
 
 internal spec fn route_cost(roads: [Road], route: [Int]) -> Int {
