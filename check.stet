@@ -1,10 +1,10 @@
 // Decides whether a tree is safe to follow, whoever made it, and lists its branches.
 
-import ./days { days_with, look_splits_days }
+import ./days { branch_total, days_with, look_splits_days, total_cost }
 import ./fraction { Fraction, Ratio, product_keeps_value }
 import ./rules {
-  agrees, are_independent, can_happen, chance_of, cost_of, end_of, ending_of, is_chance_of, is_safe,
-  is_sure, is_well_formed, route_cost,
+  agrees, are_independent, can_happen, chance_of, cost_of, dearest_cost, end_of, ending_of,
+  is_chance_of, is_safe, is_sure, is_well_formed, route_cost,
 }
 import ./tree { Branch, Sighting, Tree }
 import ./trip { Road, Trip }
@@ -79,6 +79,16 @@ fn branches_from(
 
   claim if succeeds {
     result.sum(branch => days_with(trip.roads, branch.sightings)) == days_with(trip.roads, seen)
+  }
+
+  claim if succeeds {
+    result.sum(branch => branch_total(trip.roads, branch))
+      == spent * days_with(trip.roads, seen) + total_cost(trip, tree, seen)
+  }
+
+  claim if succeeds {
+    (every branch in result { branch.cost <= spent + dearest_cost(trip, tree) })
+      and any branch in result { branch.cost == spent + dearest_cost(trip, tree) }
   }
 
   here = check_route(trip.roads, tree.route, start, seen)

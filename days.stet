@@ -6,9 +6,12 @@
 import ./fraction {
   Ratio, product_keeps_value, ratio_product, ratio_sum, same_value, sum_keeps_value,
 }
-import ./rules { are_independent, chance_of, is_chance_of, total_chance }
-import ./tree { Branch, Sighting }
-import ./trip { Chance, Road }
+import ./rules {
+  are_independent, chance_of, is_chance_of, route_cost, seen_closed, seen_open, total_chance,
+  weighted_sum,
+}
+import ./tree { Branch, Sighting, Tree }
+import ./trip { Chance, Road, Trip }
 
 // What a traveler knows about a road.
 internal type Status = unseen | open | closed
@@ -132,6 +135,34 @@ internal proof fn chances_add_as_days(roads: [Road], branches: [Branch]) {
 
   if branches.last() is some(last) {
     chances_add_as_days(roads, branches[..branches.size - 1])
+    chance_is_share_of_days(roads, last.sightings)
+  }
+}
+
+// What following a tree costs, added up over all the days that give the sightings in `seen`.
+internal spec fn total_cost(trip: Trip, tree: Tree, seen: [Sighting]) -> Int {
+  route_cost(trip.roads, tree.route) * days_with(trip.roads, seen) + match tree.then {
+    :arrive => 0
+    :give_up => trip.penalty * days_with(trip.roads, seen)
+    :look(look) => total_cost(trip, look.if_open, seen + [seen_open(look)])
+      + total_cost(trip, look.if_closed, seen + [seen_closed(look)])
+  }
+}
+
+// What a branch costs, added up over its days.
+internal spec fn branch_total(roads: [Road], branch: Branch) -> Int {
+  branch.cost * days_with(roads, branch.sightings)
+}
+
+internal proof fn costs_add_as_days(roads: [Road], branches: [Branch]) {
+  require every branch in branches { is_chance_of(roads, branch.sightings, branch.chance) }
+  claim same_value(
+    weighted_sum(branches),
+    per_day(roads, branches.sum(branch => branch_total(roads, branch))),
+  )
+
+  if branches.last() is some(last) {
+    costs_add_as_days(roads, branches[..branches.size - 1])
     chance_is_share_of_days(roads, last.sightings)
   }
 }

@@ -3,13 +3,13 @@
 part journey, outline
 
 import ./check { Flaw, add_costs, branches_of }
-import ./days { chances_add_as_days }
+import ./days { chances_add_as_days, costs_add_as_days, per_day, total_cost }
 import ./fraction {
   Fraction, Ratio, product_keeps_value, ratio_product, same_value, sum_keeps_value,
 }
 import ./rules {
-  agrees, are_independent, can_happen, cost_of, end_of, ending_of, has_a_chance, is_chance_of,
-  is_safe, is_well_formed, route_cost, total_chance, weighted_sum,
+  agrees, are_independent, can_happen, cost_of, dearest_cost, end_of, ending_of, has_a_chance,
+  is_chance_of, is_safe, is_well_formed, route_cost, total_chance, weighted_sum,
 }
 import ./tree { Branch, Ending, Sighting, Tree }
 import ./trip { Road, Trip }
@@ -52,6 +52,10 @@ pub type Plan {
     has_a_chance(@trip.roads, closed) and cost_of(@trip, @tree, closed) == @worst_case
   }
 
+  // Both prices can be worked out from the tree alone, which lets a proof compare two plans.
+  claim same_value(@expected_cost.ratio(), per_day(@trip.roads, total_cost(@trip, @tree, [])))
+  claim @worst_case == dearest_cost(@trip, @tree)
+
 // Checks and prices any tree, such as one that was written by hand.
 pub fn Plan.from_tree(take trip: Trip, take tree: Tree) -> Plan fails Flaw {
   claim succeeds == is_well_formed(trip, tree, trip.start, [])
@@ -61,6 +65,7 @@ pub fn Plan.from_tree(take trip: Trip, take tree: Tree) -> Plan fails Flaw {
 
   branches = branches_of(trip, tree)
   proof chances_add_as_days(trip.roads, branches)
+  proof costs_add_as_days(trip.roads, branches)
 
   expected_cost = expected_cost_of(branches)
   dearest = branches.max_by(branch => branch.cost) else panic("a tree has a leaf")

@@ -107,6 +107,15 @@ internal spec fn cost_of(trip: Trip, tree: Tree, closed: SpecSet<Int>) -> Int {
   }
 }
 
+// What the traveler pays on the dearest way through a tree.
+internal spec fn dearest_cost(trip: Trip, tree: Tree) -> Int {
+  route_cost(trip.roads, tree.route) + match tree.then {
+    :arrive => 0
+    :give_up => trip.penalty
+    :look(look) => max(dearest_cost(trip, look.if_open), dearest_cost(trip, look.if_closed))
+  }
+}
+
 internal spec fn ending_of(tree: Tree, closed: SpecSet<Int>) -> Ending {
   match tree.then {
     :arrive => :arrived
