@@ -7,13 +7,30 @@ import ./trip { Trip }
 // A way from one junction to another that passes through none. It's either one uncertain road,
 // whose index in `Junctions.risks` is `risk`, or the cheapest route over roads that never close.
 internal data Link { from: Size, to: Size, cost: Int, route: List<Int>, risk: Size? = none }
+  where cost >= 0
 
 // The links that begin and end at a junction, as indexes in `Junctions.links`.
 internal data Junction { exits: List<Size> = [], entries: List<Size> = [] }
 
 // The junctions are the destination, the start, and the ends of the uncertain roads. `risks` has
 // those roads' numbers.
-internal data Junctions { all: List<Junction>, links: List<Link>, risks: List<Int>, start: Size }
+internal type Junctions {
+  internal readonly all: List<Junction>,
+  internal readonly links: List<Link>,
+  internal readonly risks: List<Int>,
+  internal readonly start: Size,
+}
+  claim are_listed(@all, @links)
+
+// Each link is among the exits of one junction, and among the entries of another.
+internal spec fn are_listed(all: [Junction], links: [Link]) -> Bool {
+  every index, link in links {
+    link.from < all.size
+      and all[link.from].exits.has(index)
+      and link.to < all.size
+      and all[link.to].entries.has(index)
+  }
+}
 
 // The destination is always the first junction. No link leaves it, since the trip ends there.
 internal const destination = 0
@@ -38,6 +55,8 @@ internal fn Junctions.of(trip: Trip) -> Junctions {
   links.retain(link => link.from != destination)
   links.append(sure_links(trip, places))
   for index, link in links {
+    invariant are_listed(all, links[..index])
+
     all[link.from].exits.push(index)
     all[link.to].entries.push(index)
   }
@@ -51,6 +70,29 @@ internal data Way { cost: Int, link: Size? }
 
 internal type Direction = from_origin | to_origin
 
+// The link's ends, with the one that a search from the origin reaches first.
+internal spec fn Link.ends(self, direction: Direction) -> (Int, Int) {
+  if direction == :from_origin { (@from, @to) } else { (@to, @from) }
+}
+
+// There's a way to the junction, and it costs no more than the limit.
+internal spec fn is_within(ways: [Way?], at: Int, limit: Int) -> Bool {
+  0 <= at < ways.size and ways[at] is some(way) and way.cost <= limit
+}
+
+// Taking this link wouldn't improve on any of the ways.
+internal spec fn is_no_shortcut(link: Link, direction: Direction, ways: [Way?]) -> Bool {
+  (near, far) = link.ends(direction)
+  if near < ways.size and ways[near] is some(way) { is_within(ways, far, way.cost + link.cost) }
+}
+
+// The junction's way has changed since its links were last tried.
+spec fn is_waiting(queue: [(Int, Size)], ways: [Way?], at: Int) -> Bool {
+  0 <= at < ways.size
+    and ways[at] is some(way)
+    and any entry in queue { entry.0 == way.cost and entry.1 == at }
+}
+
 // Returns the cheapest way for each junction that has one, by Dijkstra's algorithm. `graph.Search`
 // won't do here, since a link can cost more than a u32.
 internal fn Junctions.ways(
@@ -59,14 +101,39 @@ internal fn Junctions.ways(
   direction: Direction,
   can_use: fn(Link) -> Bool,
 ) -> List<Way?> {
+  // No route is cheaper than the way that's found.
+  claim result.size == @all.size and is_within(result, origin, 0)
+  claim every link in @links {
+    if can_use(link) { is_no_shortcut(link, direction, result) }
+  }
+
   var ways = List<Way?>.filled(@all.size, none), queue = Heap<(Int, Size)>()
   ways[origin] = Way { cost: 0, link: none }
   queue.push((0, origin), is_cheaper)
 
   is_forward = direction == :from_origin
   while queue.pop(is_cheaper) is some((cost, at)) {
+    invariant ways.size == @all.size and is_within(ways, origin, 0)
+    invariant every link in @links {
+      if can_use(link) {
+        is_no_shortcut(link, direction, ways)
+          or is_waiting(queue.items(), ways, link.ends(direction).0)
+      }
+    }
+
     if ways[at]?.cost != cost { continue }
-    for index in if is_forward { @all[at].exits[..] } else { @all[at].entries[..] } {
+    indexes = if is_forward { @all[at].exits[..] } else { @all[at].entries[..] }
+    for done, index in indexes {
+      invariant ways.size == @all.size and is_within(ways, origin, 0)
+      invariant ways[at] is some(way) and way.cost == cost
+      invariant every other, link in @links {
+        if can_use(link) {
+          is_no_shortcut(link, direction, ways)
+            or is_waiting(queue.items(), ways, link.ends(direction).0)
+            or (link.ends(direction).0 == at and indexes[done..].has(other))
+        }
+      }
+
       link = @links[index]
       next = if is_forward { link.to } else { link.from }
       total = cost + link.cost
