@@ -29,6 +29,7 @@ internal spec fn cases_of(closure: Chance, status: Status) -> Int {
 internal spec fn day_count(closures: [Chance], known: [Status]) -> Int {
   claim result >= 0
   claim if every status in known { status == :unseen } { result > 0 }
+  claim if every closure in closures { 0 < closure.times < closure.out_of } { result > 0 }
 
   closure = closures.last() else return 1
   status = known.last() else return 1
