@@ -2,6 +2,7 @@
 // search takes the same time however many ordinary roads there are.
 
 import graph
+import ./rules { is_in_doubt }
 import ./trip { Trip }
 
 // A way from one junction to another that passes through none. It's either one uncertain road,
@@ -21,6 +22,12 @@ internal type Junctions {
   internal readonly start: Size,
 }
   claim are_listed(@all, @links)
+  claim every at, junction in @all {
+    every index in junction.exits { index < @links.size and @links[index].from == at }
+  }
+  claim every link in @links {
+    if link.risk is some(risk) { risk < @risks.size }
+  }
 
 // Each link is among the exits of one junction, and among the entries of another.
 internal spec fn are_listed(all: [Junction], links: [Link]) -> Bool {
@@ -36,6 +43,8 @@ internal spec fn are_listed(all: [Junction], links: [Link]) -> Bool {
 internal const destination = 0
 
 internal fn Junctions.of(trip: Trip) -> Junctions {
+  claim every number in result.risks { is_in_doubt(trip.roads, number, []) }
+
   // Places are numbered as they're met, so the junctions get the lowest numbers.
   var places = Map<Text, Size>(), risks = List<Int>(), links = List<Link>()
   _ = number_of(edit places, trip.destination)

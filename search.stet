@@ -8,7 +8,10 @@
 import big { Nat }
 import ./days { Status }
 import ./fraction { divide_exactly }
-import ./junctions { Junctions, Link, Way, destination }
+import ./junctions { Junctions, Link, Way, destination, is_within }
+import ./strategy {
+  Game, Price, best_move_is_unbeatable, floor_is_unbeatable, looking_is_unbeatable,
+}
 import ./tree { Look, Tree }
 import ./trip { Chance, Trip }
 
@@ -42,6 +45,18 @@ type Search {
   state_count: Size = 0,
   max_states: Size,
 }
+  claim @game().is_valid() and @closures.size == @junctions.risks.size
+
+  // No strategy is better than a value that has been worked out.
+  claim every state, decision in @decisions {
+    @game().is_unbeatable(decision.value.price(), state.at, state.known)
+  }
+
+spec fn Search.game(self) -> Game {
+  Game { links: @junctions.links, closures: @closures, penalty: @penalty, scale: @scale.value() }
+}
+
+spec fn Value.price(self) -> Price { Price { expected: @expected.value(), worst: @worst } }
 
 // Returns the tree with the lowest expected cost, and of those, one with the lowest worst case.
 internal fn best_tree(trip: Trip, max_states: Size) -> Tree fails TooManyStates {
@@ -50,7 +65,11 @@ internal fn best_tree(trip: Trip, max_states: Size) -> Tree fails TooManyStates 
   start = State { at: junctions.start, known: List.filled(closures.size, Status.unseen) }
 
   var scale = Nat.from_u64(1)
-  for closure in closures { scale = scale.mul(nat(closure.out_of)) }
+  for closure in closures {
+    invariant scale.value() > 0
+
+    scale = scale.mul(nat(closure.out_of))
+  }
 
   var search = Search { junctions, closures, penalty: trip.penalty, scale, max_states }
   _ = search.value_of(start)
@@ -59,6 +78,9 @@ internal fn best_tree(trip: Trip, max_states: Size) -> Tree fails TooManyStates 
 
 // allow(may-not-terminate): every second call at the latest has seen one more road.
 fn Search.value_of(edit self, state: State) -> Value {
+  proved require state.known.size == @closures.size
+  claim if succeeds { @game().is_unbeatable(result.price(), state.at, state.known) }
+
   if @decisions.get(state) is some(decision) { return decision.value }
 
   if @state_count == @max_states { fail TooManyStates { max_states: @max_states } }
@@ -69,54 +91,113 @@ fn Search.value_of(edit self, state: State) -> Value {
 }
 
 fn Search.decide(edit self, state: State) -> Decision {
+  proved require state.known.size == @closures.size
+  claim if succeeds {
+    @game().is_unbeatable(result.value.price(), state.at, state.known)
+  }
+
+  spec game = @game()
   var best = Decision { choice: :give_up, value: @certain(@penalty) }
-  if @open_ways(state)[destination] is some(way) and way.cost <= @penalty {
+  open_ways = @open_ways(state)
+  if open_ways[destination] is some(way) and way.cost <= @penalty {
     best = Decision { choice: :finish, value: @certain(way.cost) }
   }
 
   // If the best that could happen is already certain, there's nothing to gain by looking.
   floors = @floors(state.known)
-  if best.value.worst <= floors[state.at] { return best }
+  if best.value.worst <= floors[state.at] {
+    proof floor_is_unbeatable(game, state.at, state.known, floors)
+    return best
+  }
 
   if @next_look(state, floors) is some(risk) {
     return Decision { choice: :look(risk), value: @value_of_look(state, risk) }
   }
 
-  for stop in @stops(state, floors) {
-    if not @certain(stop.floor).is_better_than(best.value) { break }
+  ways_to_stops = @ways_to_stops(state)
+  stops = @stops(ways_to_stops, state.known, floors)
+  spec sure = best.value.price()
+  for done, stop in stops {
+    invariant @game() == game and best.value.price().is_at_most(sure)
+    invariant every earlier in stops[..done] {
+      game.is_unbeatable(game.less(best.value.price(), earlier.cost), earlier.at, state.known)
+    }
+
+    if not @certain(stop.floor).is_better_than(best.value) {
+      prove every later in stops[done..] {
+        game.is_unbeatable(game.less(best.value.price(), later.cost), later.at, state.known)
+      } by {
+        floor_is_unbeatable(game, later.at, state.known, floors)
+      }
+
+      break
+    }
+
     rest = @value_of(State { at: stop.at, known: copy state.known })
     value = @certain(stop.cost).add(rest)
     if value.is_better_than(best.value) { best = Decision { choice: :drive_to(stop.at), value } }
   }
 
+  proof best_move_is_unbeatable(
+    game,
+    state.at,
+    best.value.price(),
+    state.known,
+    open_ways,
+    ways_to_stops,
+  )
   best
 }
 
 fn Search.value_of_look(edit self, state: State, risk: Size) -> Value {
+  proved require state.known.size == @closures.size, state.known.get(risk) == :unseen
+  claim if succeeds { @game().is_unbeatable(result.price(), state.at, state.known) }
+
   if_open = @value_of(state.having_seen(risk, :open))
   if_closed = @value_of(state.having_seen(risk, :closed))
 
   // Neither side's cost depends on this road's chance, so its part of the scale still divides both.
   Chance { times, out_of } = @closures[risk]
   total = if_closed.expected.mul(nat(times)).add(if_open.expected.mul(nat(out_of - times)))
-  Value { expected: divide_exactly(total, nat(out_of)), worst: max(if_open.worst, if_closed.worst) }
+  expected = divide_exactly(total, nat(out_of))
+  value = Value { expected, worst: max(if_open.worst, if_closed.worst) }
+  proof looking_is_unbeatable(
+    @game(),
+    state.at,
+    state.known,
+    risk,
+    value.price(),
+    if_open.price(),
+    if_closed.price(),
+  )
+  value
 }
 
 // Returns the least that the rest of the trip could cost from each junction, which is what it would
 // cost if every unseen road were open.
 fn Search.floors(self, known: [Status]) -> List<Int> {
+  proved require known.size == @closures.size
+  claim @game().are_floors(result, known)
+
   ways = @junctions.ways(destination, :to_origin, link => status_of(link, known) != :closed)
   ways.map(way => min(way?.cost else @penalty, @penalty))
 }
 
 // Returns the cheapest way to each junction by roads that are known to be open.
 fn Search.open_ways(self, state: State) -> List<Way?> {
+  proved require state.known.size == @closures.size
+  claim is_within(result, state.at, 0) and @game().are_open_ways(result, state.known)
+
   @junctions.ways(state.at, :from_origin, link => status_of(link, state.known) == :open)
 }
 
 // The same, but no way goes on from a junction that has something to see, since stopping there to
 // look can't make a plan worse.
 fn Search.ways_to_stops(self, state: State) -> List<Way?> {
+  proved require state.known.size == @closures.size
+  claim result.size == @junctions.all.size
+  claim is_within(result, state.at, 0) and @game().are_ways_to_stops(result, state.known)
+
   @junctions.ways(state.at, :from_origin, link => {
     status_of(link, state.known) == :open and not @has_unseen(link.from, state.known)
   })
@@ -124,6 +205,8 @@ fn Search.ways_to_stops(self, state: State) -> List<Way?> {
 
 // Returns the most promising unseen road here. If it's open, the others may not matter.
 fn Search.next_look(self, state: State, floors: [Int]) -> Size? {
+  claim if result is some(risk) { state.known.get(risk) == :unseen }
+
   links = @junctions.links
   unseen = @junctions.all[state.at].exits.filter(index => @is_unseen(index, state.known))
   best = try unseen.min_by(index => links[index].cost + floors[links[index].to])
@@ -131,10 +214,24 @@ fn Search.next_look(self, state: State, floors: [Int]) -> Size? {
 }
 
 // Returns the junctions that are in reach and have something to see, the most promising first.
-fn Search.stops(self, state: State, floors: [Int]) -> List<Stop> {
+fn Search.stops(self, ways: [Way?], known: [Status], floors: [Int]) -> List<Stop> {
+  claim every at, found in ways {
+    if found is some(way) and @game().is_stop(at, known) {
+      any stop in result { stop.at == at and stop.cost == way.cost }
+    }
+  }
+
+  claim every stop in result {
+    stop.at < floors.size and stop.floor == stop.cost + floors[stop.at]
+  }
+
+  claim every later in 0..result.size {
+    every earlier in 0..later { result[earlier].floor <= result[later].floor }
+  }
+
   var stops = List<Stop>()
-  for at, found in @ways_to_stops(state) {
-    if found is some(way) and @has_unseen(at, state.known) {
+  for at, found in ways {
+    if found is some(way) and @has_unseen(at, known) {
       stops.push(Stop { at, cost: way.cost, floor: way.cost + floors[at] })
     }
   }
@@ -144,6 +241,8 @@ fn Search.stops(self, state: State, floors: [Int]) -> List<Stop> {
 }
 
 fn Search.has_unseen(self, at: Size, known: [Status]) -> Bool {
+  claim result == @game().is_stop(at, known)
+
   @junctions.all[at].exits.any(index => @is_unseen(index, known))
 }
 
@@ -154,6 +253,8 @@ fn Search.is_unseen(self, link: Size, known: [Status]) -> Bool {
 // Writes out the decisions that follow from a state that has been searched.
 // allow(may-not-terminate): it retraces calls of `value_of` that have returned.
 fn Search.tree_from(self, state: State) -> Tree {
+  proved require state.known.size == @closures.size
+
   decision = @decisions.get(state) else panic("a state that's chosen has been searched")
   match decision.choice {
     :give_up => Tree { then: :give_up }

@@ -126,21 +126,15 @@ internal spec fn Game.is_unbeatable(self, price: Price, at: Int, known: [Status]
   }
 }
 
-internal proof fn lower_is_unbeatable(
-  game: Game,
-  low: Price,
-  high: Price,
-  at: Int,
-  known: [Status],
-) {
-  require game.is_valid()
-  claim if low.is_at_most(high) and game.is_unbeatable(high, at, known) {
+proof fn lower_is_unbeatable(game: Game, low: Price, high: Price, at: Int, known: [Status]) {
+  about game.is_unbeatable(low, at, known), game.is_unbeatable(high, at, known)
+  claim if game.is_valid() and low.is_at_most(high) and game.is_unbeatable(high, at, known) {
     game.is_unbeatable(low, at, known)
   }
 
   unfold game.is_unbeatable(high, at, known)
   unfold game.is_unbeatable(low, at, known)
-  prove game.days(known) > 0
+  prove if game.is_valid() { game.days(known) > 0 }
 }
 
 // A strategy can ignore a risk that has been seen, and then it does just as it would have.
