@@ -2,7 +2,11 @@
 // search takes the same time however many ordinary roads there are.
 
 import graph
-import ./rules { is_in_doubt }
+import ./legs {
+  Leg, are_cheapest, covers_legs, covers_risks, exit_node, extends, has_edges, has_sure_link,
+  is_relaxed, leg_end, leg_is_no_shortcut, more_links_cover_legs,
+}
+import ./rules { is_in_doubt, route_cost }
 import ./trip { Trip }
 
 // A way from one junction to another that passes through none. It's either one uncertain road,
@@ -20,6 +24,7 @@ internal type Junctions {
   internal readonly links: List<Link>,
   internal readonly risks: List<Int>,
   internal readonly start: Size,
+  internal readonly places: ProofOnly<Map<Text, Size>>,
 }
   claim are_listed(@all, @links)
   claim every at, junction in @all {
@@ -42,8 +47,22 @@ internal spec fn are_listed(all: [Junction], links: [Link]) -> Bool {
 // The destination is always the first junction. No link leaves it, since the trip ends there.
 internal const destination = 0
 
+// The links leave out nothing that a traveler could do on the trip's roads.
+internal spec fn Junctions.covers(self, trip: Trip) -> Bool {
+  @places.get(trip.destination) == destination
+    and @places.get(trip.start) == @start
+    and (every number in @risks { is_in_doubt(trip.roads, number, []) })
+    and (every later in 0..@risks.size {
+      every earlier in 0..later { @risks[earlier] < @risks[later] }
+    })
+    and covers_risks(trip.roads, @places, @links, @risks)
+    and every _, from in @places {
+      from == destination or covers_legs(trip, @places, @links, from)
+    }
+}
+
 internal fn Junctions.of(trip: Trip) -> Junctions {
-  claim every number in result.risks { is_in_doubt(trip.roads, number, []) }
+  claim result.covers(trip)
 
   // Places are numbered as they're met, so the junctions get the lowest numbers.
   var places = Map<Text, Size>(), risks = List<Int>(), links = List<Link>()
@@ -51,6 +70,11 @@ internal fn Junctions.of(trip: Trip) -> Junctions {
   start = number_of(edit places, trip.start)
 
   for number, road in trip.roads {
+    invariant places.get(trip.destination) == destination and places.get(trip.start) == start
+    invariant every _, junction in places { junction < places.size }
+    invariant every earlier in risks { earlier < number and is_in_doubt(trip.roads, earlier, []) }
+    invariant covers_risks(trip.roads[..number], places, links, risks)
+
     if not road.is_uncertain() { continue }
     from = number_of(edit places, road.from)
     to = number_of(edit places, road.to)
@@ -62,7 +86,15 @@ internal fn Junctions.of(trip: Trip) -> Junctions {
 
   var all = List.filled(places.size, Junction {})
   links.retain(link => link.from != destination)
-  links.append(sure_links(trip, places))
+  numbers: ProofOnly<Map<Text, Size>> = proof_only(places)
+  sure = sure_links(trip, places)
+  prove every from in destination + 1..numbers.size {
+    covers_legs(trip, numbers, links + sure, from)
+  } by {
+    more_links_cover_legs(trip, numbers, sure, links + sure, from)
+  }
+
+  links.append(sure)
   for index, link in links {
     invariant are_listed(all, links[..index])
 
@@ -70,7 +102,7 @@ internal fn Junctions.of(trip: Trip) -> Junctions {
     all[link.to].entries.push(index)
   }
 
-  Junctions { all, links, risks, start }
+  Junctions { all, links, risks, start, places: numbers }
 }
 
 // The cheapest way between a junction and the origin of a search, by its cost and the link at the
@@ -171,9 +203,17 @@ fn is_cheaper(a: (Int, Size), b: (Int, Size)) -> Bool { a.0 < b.0 }
 
 // Returns the links over roads that never close. `places` starts with just the junctions.
 fn sure_links(trip: Trip, take places: Map<Text, Size>) -> List<Link> {
+  proved require every _, junction in places { junction < places.size }
+  claim every link in result { link.risk is none }
+  claim every from in destination + 1..places.size { covers_legs(trip, places, result, from) }
+
+  spec junctions = places
   junction_count = places.size
   var edges = List<(Int, Int)>(), road_of_edge = List<Int>()
   for number, road in trip.roads {
+    invariant extends(places, junctions) and edges.size == road_of_edge.size
+    invariant has_edges(trip.roads[..number], places, edges, road_of_edge)
+
     if not road.is_always_open() { continue }
     from = number_of(edit places, road.from)
     to = number_of(edit places, road.to)
@@ -186,8 +226,13 @@ fn sure_links(trip: Trip, take places: Map<Text, Size>) -> List<Link> {
 
   // The roads out of a junction leave from a second node, so that no path can pass through it.
   first_exit = places.size
+  spec plain_edges = edges
   for edit edge in edges {
     if edge.0 < junction_count { edge.0 += first_exit }
+  }
+
+  prove every index, edge in plain_edges {
+    edges[index].0 == exit_node(edge.0, junction_count, first_exit) and edges[index].1 == edge.1
   }
 
   network = graph.Network.from_edges(first_exit + junction_count, edges)
@@ -196,12 +241,44 @@ fn sure_links(trip: Trip, take places: Map<Text, Size>) -> List<Link> {
 
   var links = List<Link>()
   for from in destination + 1..junction_count {
+    invariant every earlier in destination + 1..from {
+      covers_legs(trip, junctions, links, earlier)
+    }
+
     paths = network.shortest_paths([first_exit + from], costs)
+    spec found = range_list(0, first_exit + junction_count).map(node => paths.cost(node))
+    prove every index, edge in edges {
+      is_relaxed(found, edge.0, edge.1, costs[index], trip.penalty)
+    }
+
+    prove are_cheapest(trip, places, junction_count, found)
+
+    spec before = links
     for to in 0..junction_count {
+      invariant before.is_prefix_of(links)
+      invariant every earlier in 0..to {
+        if earlier != from and found[earlier] is some(cost) {
+          has_sure_link(links, from, earlier, cost)
+        }
+      }
+
       if to == from { continue }
       path = paths.path(to) else continue
       route = path.edges.map(edge => road_of_edge[edge])
       links.push(Link { from, to, cost: path.cost, route })
+    }
+
+    prove every leg: Leg {
+      cost = route_cost(trip.roads, leg.route)
+      if junctions.get(leg.start) == from
+          and cost <= trip.penalty
+          and leg_end(trip.roads, junctions, leg.start, leg.route) is some(end)
+          and junctions.get(end) is some(to)
+          and to != from {
+        has_sure_link(links, from, to, cost)
+      }
+    } by {
+      leg_is_no_shortcut(trip, junctions, places, found, leg.start, leg.route)
     }
   }
 
