@@ -146,7 +146,7 @@ fn check_route(roads: [Road], route: [Int], start: Str, seen: [Sighting]) -> Str
 }
 
 // If a route joins up, so does its beginning.
-proof fn route_begins(roads: [Road], route: [Int], start: Str, size: Int) {
+internal proof fn route_begins(roads: [Road], route: [Int], start: Str, size: Int) {
   require 0 <= size <= route.size
   claim if end_of(roads, route, start) is not none {
     end_of(roads, route[..size], start) is not none

@@ -4,11 +4,11 @@
 // days are all equally likely, so a chance is a number of days, over the length of the calendar.
 
 import ./fraction {
-  Ratio, product_keeps_value, ratio_product, ratio_sum, same_value, sum_keeps_value,
+  Ratio, is_less, product_keeps_value, ratio_product, ratio_sum, same_value, sum_keeps_value,
 }
 import ./rules {
-  are_independent, chance_of, is_chance_of, route_cost, seen_closed, seen_open, total_chance,
-  weighted_sum,
+  are_independent, chance_of, dearest_cost, is_chance_of, route_cost, seen_closed, seen_open,
+  total_chance, weighted_sum,
 }
 import ./tree { Branch, Sighting, Tree }
 import ./trip { Chance, Road, Trip }
@@ -148,6 +148,12 @@ internal spec fn total_cost(trip: Trip, tree: Tree, seen: [Sighting]) -> Int {
     :look(look) => total_cost(trip, look.if_open, seen + [seen_open(look)])
       + total_cost(trip, look.if_closed, seen + [seen_closed(look)])
   }
+}
+
+// The tree is expected to cost more than this, or else the same with a worst case that's no lower.
+internal spec fn is_lower_bound(expected: Ratio, worst: Int, trip: Trip, tree: Tree) -> Bool {
+  mean = per_day(trip.roads, total_cost(trip, tree, []))
+  is_less(expected, mean) or (same_value(expected, mean) and worst <= dearest_cost(trip, tree))
 }
 
 // What a branch costs, added up over its days.

@@ -28,6 +28,8 @@ internal spec fn same_value(a: Ratio, b: Ratio) -> Bool {
   a.bottom > 0 and b.bottom > 0 and a.top * b.bottom == b.top * a.bottom
 }
 
+internal spec fn is_less(a: Ratio, b: Ratio) -> Bool { a.top * b.bottom < b.top * a.bottom }
+
 pub fn Fraction.of(numerator: Int, denominator: Int = 1) -> Fraction {
   require numerator >= 0, denominator > 0
   claim same_value(result.ratio(), Ratio { top: numerator, bottom: denominator })

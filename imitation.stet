@@ -1,0 +1,399 @@
+// Shows that any tree over a trip's roads can be imitated by a strategy over its junctions, which
+// costs no more. So a price that no strategy beats is one that no tree beats.
+
+import ./check { route_begins }
+import ./days {
+  Status, days_with, is_lower_bound, look_splits_days, seeing_shares_days, sighting_shares_days,
+  status_seen, total_cost,
+}
+import ./fraction { Ratio, same_value }
+import ./junctions { Junctions, Link, destination }
+import ./legs { Leg, covers_legs, leg_end }
+import ./rules {
+  dearest_cost, end_of, far_end, is_in_doubt, is_sure, is_well_formed, route_cost, seen_closed,
+  seen_open,
+}
+import ./strategy { Game, Price, Strategy, link_status, with_status }
+import ./tree { Sighting, Tree }
+import ./trip { Trip }
+
+// One trip, as roads and as junctions.
+internal spec data Imitation { trip: Trip, junctions: Junctions, game: Game }
+
+internal spec fn Imitation.is_valid(self) -> Bool {
+  @junctions.covers(@trip)
+    and @game.is_valid()
+    and @game.links == @junctions.links
+    and @game.penalty == @trip.penalty
+    and @game.closures.size == @junctions.risks.size
+    and every risk, number in @junctions.risks {
+      @trip.roads.get(number)?.closure == @game.closures[risk]
+    }
+}
+
+spec fn Imitation.junction(self, place: Str) -> Int {
+  @junctions.places.get(place) else destination
+}
+
+// The strategy stays at the leg's start until the tree, which is at `here`, reaches a junction.
+// Once it's at the destination, it doesn't matter where the tree goes.
+spec fn Imitation.keeps_up(self, leg: Leg, here: Str) -> Bool {
+  @junctions.places.get(leg.start) is some(at)
+    and (at == destination
+      or (leg_end(@trip.roads, @junctions.places, leg.start, leg.route) == here
+        and (leg.route.is_empty() or not @junctions.places.has(here))))
+}
+
+// The two calendars differ in length, so this compares counts of days as shares of each.
+spec fn Imitation.game_share(self, count: Int) -> Int { count * days_with(@trip.roads, []) }
+
+spec fn Imitation.trip_share(self, count: Int) -> Int {
+  count * @game.days(@game.closures.map(_ => Status.unseen))
+}
+
+// The strategy knows just what the tree has seen.
+spec fn Imitation.knows(self, known: [Status], seen: [Sighting]) -> Bool {
+  known.size == @junctions.risks.size
+    and @game_share(@game.days(known)) == @trip_share(days_with(@trip.roads, seen))
+    and (every risk, number in @junctions.risks {
+      (if is_in_doubt(@trip.roads, number, seen) { known[risk] == :unseen })
+        and if is_sure(@trip.roads, number, seen) { known[risk] == :open }
+    })
+}
+
+spec fn Imitation.is_link_of(self, link: Link, number: Int) -> Bool {
+  link.risk is some(risk) and @junctions.risks.get(risk) == number
+}
+
+// The link for an uncertain road that's in front of the traveler.
+spec fn Imitation.link_to_see(self, here: Str, number: Int) -> Link? {
+  claim if result is some(link) {
+    @game.links.has(link) and link.from == @junction(here) and @is_link_of(link, number)
+  }
+
+  @game.links.first_where(link => link.from == @junction(here) and @is_link_of(link, number))
+}
+
+// An open link that costs no more than a leg, and ends where it does.
+spec fn Imitation.link_to_drive(self, leg: Leg, end: Str, known: [Status]) -> Link? {
+  @game.links.first_where(link => {
+    link.from == @junction(leg.start)
+      and link.to == @junction(end)
+      and link.cost <= route_cost(@trip.roads, leg.route)
+      and link_status(link, known) == :open
+  })
+}
+
+spec fn Imitation.can_end_leg(self, leg: Leg, end: Str, known: [Status]) -> Bool {
+  @junction(end) == @junction(leg.start)
+    or @link_to_drive(leg, end, known) is not none
+    or route_cost(@trip.roads, leg.route) > @trip.penalty
+}
+
+// Catches up with a tree whose leg has reached a junction, and goes on from there with `rest`.
+spec fn Imitation.end_leg(self, leg: Leg, end: Str, rest: Strategy, known: [Status]) -> Strategy {
+  if @junction(end) == @junction(leg.start) { return rest }
+
+  // A leg only lacks a link if it costs more than the penalty.
+  link = @link_to_drive(leg, end, known) else return :give_up
+  :drive(link, rest)
+}
+
+spec fn depth(tree: Tree) -> Int {
+  claim result >= 0
+
+  if tree.then is :look(look) { 1 + max(depth(look.if_open), depth(look.if_closed)) } else { 0 }
+}
+
+// Imitates the rest of a tree, when `done` roads of its route have brought the traveler to `here`.
+spec fn Imitation.of(
+  self,
+  tree: Tree,
+  done: Int,
+  here: Str,
+  leg: Leg,
+  known: [Status],
+) -> Strategy {
+  require done >= 0
+  decreases (depth(tree), max(tree.route.size - done, 0))
+
+  if @junction(leg.start) == destination { return :arrive }
+  if tree.route.get(done) is some(number) {
+    next = far_end(@trip.roads, number, here) else return :give_up
+    longer = Leg { start: leg.start, route: leg.route + [number] }
+    if not @junctions.places.has(next) { return @of(tree, done + 1, next, longer, known) }
+
+    rest = @of(tree, done + 1, next, Leg { start: next, route: [] }, known)
+    return @end_leg(longer, next, rest, known)
+  }
+
+  :look(look) = tree.then else return :give_up
+  link = @link_to_see(here, look.road) else return :give_up
+  if_open = @of(look.if_open, 0, here, leg, with_status(known, link, :open))
+  if_closed = @of(look.if_closed, 0, here, leg, with_status(known, link, :closed))
+  :look(link, if_open, if_closed)
+}
+
+// The strategy can be followed, and it costs no more than the tree does with `extra` added.
+spec fn Imitation.matches(
+  self,
+  strategy: Strategy,
+  at: Int,
+  known: [Status],
+  tree: Tree,
+  seen: [Sighting],
+  extra: Int,
+) -> Bool {
+  @game.allows(strategy, at, known)
+    and @game.worst(strategy, known) <= extra + dearest_cost(@trip, tree)
+    and @game_share(@game.total(strategy, known))
+      <= @trip_share(extra * days_with(@trip.roads, seen) + total_cost(@trip, tree, seen))
+}
+
+// An uncertain road can only be entered at a junction, where it's a link.
+proof fn risk_has_link(imitation: Imitation, leg: Leg, here: Str, number: Int) {
+  spec roads = imitation.trip.roads
+
+  require imitation.is_valid(),
+    imitation.keeps_up(leg, here),
+    imitation.junction(leg.start) != destination
+  require is_in_doubt(roads, number, []), far_end(roads, number, here) is not none
+
+  claim leg.route.is_empty() and leg.start == here
+  claim far_end(roads, number, here) is some(next)
+    and imitation.junctions.places.has(next)
+    and any link in imitation.game.links {
+      link.from == imitation.junction(here)
+        and link.to == imitation.junction(next)
+        and link.cost == roads[number].cost
+        and imitation.is_link_of(link, number)
+    }
+}
+
+// The road either makes the leg longer, or ends it where a link leads.
+proof fn drive_is_imitated(
+  imitation: Imitation,
+  leg: Leg,
+  here: Str,
+  number: Int,
+  next: Str,
+  known: [Status],
+  seen: [Sighting],
+) {
+  spec roads = imitation.trip.roads
+  spec longer = Leg { start: leg.start, route: leg.route + [number] }
+
+  require imitation.is_valid(),
+    imitation.keeps_up(leg, here),
+    imitation.junction(leg.start) != destination
+  require imitation.knows(known, seen),
+    every sighting in seen { is_in_doubt(roads, sighting.road, []) }
+  require is_sure(roads, number, seen), far_end(roads, number, here) == next
+
+  claim if not imitation.junctions.places.has(next) {
+    imitation.keeps_up(longer, next)
+  } else {
+    imitation.can_end_leg(longer, next, known)
+  }
+
+  if is_sure(roads, number, []) {
+    prove leg_end(roads, imitation.junctions.places, longer.start, longer.route) == next
+    unfold covers_legs(
+      imitation.trip,
+      imitation.junctions.places,
+      imitation.junctions.links,
+      imitation.junction(leg.start),
+    )
+  } else {
+    risk_has_link(imitation, leg, here, number)
+  }
+}
+
+proof fn sighting_is_imitated(
+  imitation: Imitation,
+  link: Link,
+  next: Sighting,
+  known: [Status],
+  seen: [Sighting],
+) {
+  require imitation.is_valid(), imitation.knows(known, seen)
+  require imitation.is_link_of(link, next.road), is_in_doubt(imitation.trip.roads, next.road, seen)
+  claim link_status(link, known) == :unseen
+  claim imitation.knows(with_status(known, link, status_seen(next)), seen + [next])
+
+  sighting_shares_days(imitation.trip.roads, seen, next)
+  if link.risk is some(risk) {
+    seeing_shares_days(imitation.game.closures, known, risk, status_seen(next))
+  }
+}
+
+proof fn costs_its_route(trip: Trip, tree: Tree, seen: [Sighting]) {
+  claim total_cost(trip, tree, seen)
+    >= route_cost(trip.roads, tree.route) * days_with(trip.roads, seen)
+    >= 0
+  claim dearest_cost(trip, tree) >= route_cost(trip.roads, tree.route) >= 0
+
+  if tree.then is :look(look) {
+    costs_its_route(trip, look.if_open, seen + [seen_open(look)])
+    costs_its_route(trip, look.if_closed, seen + [seen_closed(look)])
+  }
+}
+
+proof fn leg_is_imitated(
+  imitation: Imitation,
+  leg: Leg,
+  end: Str,
+  rest: Strategy,
+  known: [Status],
+  tree: Tree,
+  seen: [Sighting],
+  paid: Int,
+) {
+  spec trip = imitation.trip
+  spec driven = route_cost(trip.roads, leg.route)
+
+  require imitation.game.penalty == trip.penalty, imitation.knows(known, seen)
+  require imitation.can_end_leg(leg, end, known), paid <= route_cost(trip.roads, tree.route)
+  require imitation.matches(rest, imitation.junction(end), known, tree, seen, -paid)
+
+  claim imitation.matches(
+    imitation.end_leg(leg, end, rest, known),
+    imitation.junction(leg.start),
+    known,
+    tree,
+    seen,
+    driven - paid,
+  )
+
+  costs_its_route(trip, tree, seen)
+  prove imitation.trip_share(total_cost(trip, tree, seen) - paid * days_with(trip.roads, seen)) >= 0
+  cheaper_has_less_share(imitation, 0, driven, known, seen)
+  cheaper_has_less_share(imitation, trip.penalty, driven, known, seen)
+  if imitation.link_to_drive(leg, end, known) is some(link) {
+    cheaper_has_less_share(imitation, link.cost, driven, known, seen)
+  }
+}
+
+proof fn cheaper_has_less_share(
+  imitation: Imitation,
+  low: Int,
+  high: Int,
+  known: [Status],
+  seen: [Sighting],
+) {
+  spec game_days = imitation.game.days(known)
+  spec trip_days = days_with(imitation.trip.roads, seen)
+
+  require imitation.game_share(game_days) == imitation.trip_share(trip_days)
+
+  claim if low <= high {
+    imitation.game_share(low * game_days) <= imitation.trip_share(high * trip_days)
+  }
+
+  share = imitation.game_share(game_days)
+  prove share >= 0
+  prove imitation.game_share(low * game_days) == low * share
+  prove imitation.trip_share(high * trip_days) == high * share
+}
+
+proof fn tree_is_imitated(
+  imitation: Imitation,
+  tree: Tree,
+  start: Str,
+  done: Int,
+  here: Str,
+  leg: Leg,
+  known: [Status],
+  seen: [Sighting],
+) {
+  spec trip = imitation.trip
+
+  require imitation.is_valid(), imitation.keeps_up(leg, here), imitation.knows(known, seen)
+  require every sighting in seen { is_in_doubt(trip.roads, sighting.road, []) }
+  require is_well_formed(trip, tree, start, seen)
+  require 0 <= done <= tree.route.size, end_of(trip.roads, tree.route[..done], start) == here
+  decreases (depth(tree), tree.route.size - done)
+
+  spec extra = route_cost(trip.roads, leg.route) - route_cost(trip.roads, tree.route[..done])
+  claim imitation.matches(
+    imitation.of(tree, done, here, leg, known),
+    imitation.junction(leg.start),
+    known,
+    tree,
+    seen,
+    extra,
+  )
+
+  costs_its_route(trip, tree, seen)
+  if imitation.junction(leg.start) == destination { return }
+  if tree.route.get(done) is some(number) {
+    route_begins(trip.roads, tree.route, start, done + 1)
+    if far_end(trip.roads, number, here) is some(next) {
+      drive_is_imitated(imitation, leg, here, number, next, known, seen)
+      longer = Leg { start: leg.start, route: leg.route + [number] }
+      driven = route_cost(trip.roads, longer.route)
+      paid = route_cost(trip.roads, tree.route[..done + 1])
+      prove extra == driven - paid and paid <= route_cost(trip.roads, tree.route)
+      if imitation.junctions.places.has(next) {
+        fresh = Leg { start: next, route: [] }
+        rest = imitation.of(tree, done + 1, next, fresh, known)
+        tree_is_imitated(imitation, tree, start, done + 1, next, fresh, known, seen)
+        leg_is_imitated(imitation, longer, next, rest, known, tree, seen, paid)
+      } else {
+        tree_is_imitated(imitation, tree, start, done + 1, next, longer, known, seen)
+      }
+    }
+  } else if tree.then is :look(look) {
+    risk_has_link(imitation, leg, here, look.road)
+    look_splits_days(trip.roads, seen, look.road)
+    if imitation.link_to_see(here, look.road) is some(link) {
+      sighting_is_imitated(imitation, link, seen_open(look), known, seen)
+      sighting_is_imitated(imitation, link, seen_closed(look), known, seen)
+      tree_is_imitated(
+        imitation,
+        look.if_open,
+        here,
+        0,
+        here,
+        leg,
+        with_status(known, link, :open),
+        seen + [seen_open(look)],
+      )
+      tree_is_imitated(
+        imitation,
+        look.if_closed,
+        here,
+        0,
+        here,
+        leg,
+        with_status(known, link, :closed),
+        seen + [seen_closed(look)],
+      )
+    }
+  }
+}
+
+internal proof fn no_tree_is_better(
+  imitation: Imitation,
+  price: Price,
+  known: [Status],
+  expected: Ratio,
+  tree: Tree,
+) {
+  spec trip = imitation.trip
+  spec game = imitation.game
+
+  require imitation.is_valid(), known == game.closures.map(_ => Status.unseen)
+  require game.is_unbeatable(price, imitation.junctions.start, known)
+  require same_value(expected, Ratio { top: price.expected, bottom: game.scale })
+  require is_well_formed(trip, tree, trip.start, [])
+
+  claim is_lower_bound(expected, price.worst, trip, tree)
+
+  leg = Leg { start: trip.start, route: [] }
+  tree_is_imitated(imitation, tree, trip.start, 0, trip.start, leg, known, [])
+  unfold game.is_unbeatable(price, imitation.junctions.start, known)
+  prove game.costs_at_least(imitation.of(tree, 0, trip.start, leg, known), known, price)
+  prove game.days(known) > 0
+  prove is_lower_bound(Ratio { top: price.expected, bottom: game.scale }, price.worst, trip, tree)
+}
