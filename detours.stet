@@ -45,13 +45,28 @@ pub fn plan(take trip: Trip, max_states: Size = system.no_limit) -> Plan
     fails UnknownPlace | TooManyStates {
   claim if succeeds { identical(result.trip, old trip) }
 
+  // No other plan for the trip is expected to cost less, or the same with a lower worst case.
+  claim if succeeds {
+    every other: Plan {
+      if identical(other.trip, result.trip) { result.is_no_worse_than(other) }
+    }
+  }
+
   if trip.start != trip.destination {
     require_place(trip.roads, trip.start)
     require_place(trip.roads, trip.destination)
   }
 
-  best = search.best_tree(trip, max_states)
-  Plan.from_tree(trip, best) catch flaw { panic("the search made an unsafe tree: {flaw}") }
+  found = search.best_tree(trip, max_states)
+  best = Plan.from_tree(trip, found.tree) catch flaw {
+    panic("the search made an unsafe tree: {flaw}")
+  }
+
+  if best.expected_cost != found.expected_cost or best.worst_case != found.worst_case {
+    panic("the search's tree doesn't cost what the search worked out")
+  }
+
+  best
 }
 
 fn require_place(roads: [Road], name: Str) fails UnknownPlace {

@@ -62,7 +62,7 @@ pub Fraction is Shown {
   }
 }
 
-fn reduced(numerator: Nat, denominator: Nat) -> Fraction {
+internal fn reduced(numerator: Nat, denominator: Nat) -> Fraction {
   proved require denominator.value() > 0
   claim same_value(result.ratio(), Ratio { top: numerator.value(), bottom: denominator.value() })
 

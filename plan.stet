@@ -5,7 +5,7 @@ part journey, outline
 import ./check { Flaw, add_costs, branches_of }
 import ./days { chances_add_as_days, costs_add_as_days, per_day, total_cost }
 import ./fraction {
-  Fraction, Ratio, product_keeps_value, ratio_product, same_value, sum_keeps_value,
+  Fraction, Ratio, is_less, product_keeps_value, ratio_product, same_value, sum_keeps_value,
 }
 import ./rules {
   agrees, are_independent, can_happen, cost_of, dearest_cost, end_of, ending_of, has_a_chance,
@@ -55,6 +55,11 @@ pub type Plan {
   // Both prices can be worked out from the tree alone, which lets a proof compare two plans.
   claim same_value(@expected_cost.ratio(), per_day(@trip.roads, total_cost(@trip, @tree, [])))
   claim @worst_case == dearest_cost(@trip, @tree)
+
+internal spec fn Plan.is_no_worse_than(self, other: Plan) -> Bool {
+  (mine, theirs) = (@expected_cost.ratio(), other.expected_cost.ratio())
+  is_less(mine, theirs) or (same_value(mine, theirs) and @worst_case <= other.worst_case)
+}
 
 // Checks and prices any tree, such as one that was written by hand.
 pub fn Plan.from_tree(take trip: Trip, take tree: Tree) -> Plan fails Flaw {

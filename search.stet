@@ -6,9 +6,11 @@
 // search ends. It skips a choice that would lose even if every unseen road were open.
 
 import big { Nat }
-import ./days { Status }
-import ./fraction { divide_exactly }
+import ./days { Status, is_lower_bound }
+import ./fraction { Fraction, divide_exactly, reduced }
+import ./imitation { Imitation, no_tree_is_better }
 import ./junctions { Junctions, Link, Way, destination, is_within }
+import ./rules { is_well_formed }
 import ./strategy {
   Game, Price, best_move_is_unbeatable, floor_is_unbeatable, looking_is_unbeatable,
 }
@@ -58,8 +60,20 @@ spec fn Search.game(self) -> Game {
 
 spec fn Value.price(self) -> Price { Price { expected: @expected.value(), worst: @worst } }
 
+// A tree, and what the search says that it costs.
+internal data Found { tree: Tree, expected_cost: Fraction, worst_case: Int }
+
 // Returns the tree with the lowest expected cost, and of those, one with the lowest worst case.
-internal fn best_tree(trip: Trip, max_states: Size) -> Tree fails TooManyStates {
+internal fn best_tree(trip: Trip, max_states: Size) -> Found fails TooManyStates {
+  // No tree is better than those costs. It's left to the caller to check that this one meets them.
+  claim if succeeds {
+    every other: Tree {
+      if is_well_formed(trip, other, trip.start, []) {
+        is_lower_bound(result.expected_cost.ratio(), result.worst_case, trip, other)
+      }
+    }
+  }
+
   junctions = Junctions.of(trip)
   closures = junctions.risks.map(number => trip.roads[number].closure)
   start = State { at: junctions.start, known: List.filled(closures.size, Status.unseen) }
@@ -72,8 +86,20 @@ internal fn best_tree(trip: Trip, max_states: Size) -> Tree fails TooManyStates 
   }
 
   var search = Search { junctions, closures, penalty: trip.penalty, scale, max_states }
-  _ = search.value_of(start)
-  search.tree_from(start)
+  value = search.value_of(start)
+  expected_cost = reduced(value.expected, search.scale)
+
+  spec imitation = Imitation { trip, junctions: search.junctions, game: search.game() }
+  prove imitation.is_valid()
+  prove every other: Tree {
+    if is_well_formed(trip, other, trip.start, []) {
+      is_lower_bound(expected_cost.ratio(), value.worst, trip, other)
+    }
+  } by {
+    no_tree_is_better(imitation, value.price(), start.known, expected_cost.ratio(), other)
+  }
+
+  Found { tree: search.tree_from(start), expected_cost, worst_case: value.worst }
 }
 
 // allow(may-not-terminate): every second call at the latest has seen one more road.
