@@ -159,6 +159,28 @@ test "maps with several gambles get the best plan" {
   for seed in 0..200 { expect_best(random_trip(seed, dearest)) }
 }
 
+test "any map of nine places gets the best plan" (seed: u32) {
+  set_time_limit(120s)
+  expect_best(random_trip(seed, 20, 8))
+}
+
+// These are too large for the model. But `plan` panics unless its tree is safe and meets a proved
+// lower bound, so any plan that it returns is the best.
+test "maps of fourteen places get a plan" {
+  set_time_limit(120s)
+  dearest = each(3, 50, 1_400_000_000)
+  var branch_count = 0
+  for seed in 0..40 {
+    trip = random_trip(seed, dearest, 13)
+    plan = detours.plan(trip)
+    is_open = trip.roads.map(road => road.closure.times == 0)
+    expect_ties_settled(trip, plan.tree, trip.start, is_open)
+    branch_count += plan.branches.size
+  }
+
+  expect branch_count >= 1000
+}
+
 // A random penalty seldom ties with a way that's found partway through a trip.
 test "ties are settled by the rules, whatever the penalty" {
   for seed in 0..200 {

@@ -4,12 +4,13 @@ import detours { Chance, Fraction, Road, Trip }
 import random
 
 // Roads join places whose numbers are close, and the uncertain ones are cheap, so that most plans
-// have to gamble. With a low `dearest`, many choices tie.
-pub fn random_trip(seed: Int, dearest: Int) -> Trip {
+// have to gamble. With a low `dearest`, many choices tie. The places are numbered from 0 to `last`,
+// and `last - 1` of the roads are uncertain.
+pub fn random_trip(seed: Int, dearest: Int, last: Int = 6) -> Trip {
   var rng = random.new(u64(seed)), roads = List<Road>()
-  for number in 0..11 {
-    from = if number < 6 { number } else { rng.below(6) }
-    to = min(from + 1 + rng.below(3), 6)
+  for number in 0..2 * last - 1 {
+    from = if number < last { number } else { rng.below(last) }
+    to = min(from + 1 + rng.below(3), last)
     is_one_way = rng.below(5) == 0
     if number % 2 == 0 {
       cost = u32(rng.below(3 * dearest))
@@ -22,7 +23,7 @@ pub fn random_trip(seed: Int, dearest: Int) -> Trip {
     }
   }
 
-  Trip { roads, start: "0", destination: "6", penalty: rng.below(12 * dearest) }
+  Trip { roads, start: "0", destination: "{last}", penalty: rng.below(2 * last * dearest) }
 }
 
 // Returns each combination of closures that can happen, with its chance.
