@@ -145,7 +145,7 @@ internal fn Junctions.ways(
   // No route is cheaper than the way that's found.
   claim result.size == @all.size and is_within(result, origin, 0)
   claim every link in @links {
-    if can_use(link) { is_no_shortcut(link, direction, result) }
+    if can_use(link) returns true { is_no_shortcut(link, direction, result) }
   }
 
   var ways = List<Way?>.filled(@all.size, none), queue = Heap<(Int, Size)>()
@@ -156,7 +156,7 @@ internal fn Junctions.ways(
   while queue.pop(is_cheaper) is some((cost, at)) {
     invariant ways.size == @all.size and is_within(ways, origin, 0)
     invariant every link in @links {
-      if can_use(link) {
+      if can_use(link) returns true {
         is_no_shortcut(link, direction, ways)
           or is_waiting(queue.items(), ways, link.ends(direction).0)
       }
@@ -168,7 +168,7 @@ internal fn Junctions.ways(
       invariant ways.size == @all.size and is_within(ways, origin, 0)
       invariant ways[at] is some(way) and way.cost == cost
       invariant every other, link in @links {
-        if can_use(link) {
+        if can_use(link) returns true {
           is_no_shortcut(link, direction, ways)
             or is_waiting(queue.items(), ways, link.ends(direction).0)
             or (link.ends(direction).0 == at and indexes[done..].has(other))

@@ -224,8 +224,9 @@ fn Search.ways_to_stops(self, state: State) -> List<Way?> {
   claim result.size == @junctions.all.size
   claim is_within(result, state.at, 0) and @game().are_ways_to_stops(result, state.known)
 
+  is_stop = List.filled_by(@junctions.all.size, at => @has_unseen(at, state.known))
   @junctions.ways(state.at, :from_origin, link => {
-    status_of(link, state.known) == :open and not @has_unseen(link.from, state.known)
+    status_of(link, state.known) == :open and not is_stop[link.from]
   })
 }
 
