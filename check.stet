@@ -136,23 +136,12 @@ fn check_route(roads: [Road], route: [Int], start: Str, seen: [Sighting]) -> Str
   for at, number in route {
     invariant end_of(roads, route[..at], start) == here
 
-    proof route_begins(roads, route, start, at + 1)
     road = roads.get(number) else fail Flaw.no_such_road(number)
     here = road.leads_from(here) else fail Flaw.out_of_reach(number)
     if not is_known_open(roads, number, seen) { fail Flaw.may_be_closed(number) }
   }
 
   here
-}
-
-// If a route joins up, so does its beginning.
-internal proof fn route_begins(roads: [Road], route: [Int], start: Str, size: Int) {
-  require 0 <= size <= route.size
-  claim if end_of(roads, route, start) is not none {
-    end_of(roads, route[..size], start) is not none
-  }
-
-  if size < route.size { route_begins(roads, route[..route.size - 1], start, size) }
 }
 
 fn is_known_open(roads: [Road], number: Int, seen: [Sighting]) -> Bool {

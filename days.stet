@@ -45,9 +45,6 @@ internal proof fn seeing_shares_days(closures: [Chance], known: [Status], at: In
   last = known.size - 1
   if at < last {
     seeing_shares_days(closures[..last], known[..last], at, status)
-    prove known.with_item_at(at, status)[..last] == known[..last].with_item_at(at, status)
-  } else {
-    prove known.with_item_at(at, status)[..last] == known[..last]
   }
 }
 
@@ -58,6 +55,7 @@ internal proof fn seeing_splits_days(closures: [Chance], known: [Status], at: In
     == day_count(closures, known.with_item_at(at, :open))
       + day_count(closures, known.with_item_at(at, :closed))
 
+  // The two shares make up the whole.
   seeing_shares_days(closures, known, at, :open)
   seeing_shares_days(closures, known, at, :closed)
 }
@@ -106,6 +104,7 @@ internal proof fn look_splits_days(roads: [Road], seen: [Sighting], road: Int) {
     == days_with(roads, seen + [Sighting { road, is_closed: false }])
       + days_with(roads, seen + [Sighting { road, is_closed: true }])
 
+  // The two shares make up the whole.
   sighting_shares_days(roads, seen, Sighting { road, is_closed: false })
   sighting_shares_days(roads, seen, Sighting { road, is_closed: true })
 }

@@ -1,7 +1,6 @@
 // Shows that any tree over a trip's roads can be imitated by a strategy over its junctions, which
 // costs no more. So a price that no strategy beats is one that no tree beats.
 
-import ./check { route_begins }
 import ./days {
   Status, days_with, is_lower_bound, look_splits_days, seeing_shares_days, sighting_shares_days,
   status_seen, total_cost,
@@ -15,7 +14,7 @@ import ./rules {
 }
 import ./strategy { Game, Price, Strategy, link_status, with_status }
 import ./tree { Sighting, Tree }
-import ./trip { Trip }
+import ./trip { Road, Trip }
 
 // One trip, as roads and as junctions.
 internal spec data Imitation { trip: Trip, junctions: Junctions, game: Game }
@@ -197,7 +196,6 @@ proof fn drive_is_imitated(
   }
 
   if is_sure(roads, number, []) {
-    prove leg_end(roads, imitation.junctions.places, longer.start, longer.route) == next
     unfold covers_legs(
       imitation.trip,
       imitation.junctions.places,
@@ -209,6 +207,7 @@ proof fn drive_is_imitated(
   }
 }
 
+// A look tells the strategy just what it tells the tree.
 proof fn sighting_is_imitated(
   imitation: Imitation,
   link: Link,
@@ -239,6 +238,7 @@ proof fn costs_its_route(trip: Trip, tree: Tree, seen: [Sighting]) {
   }
 }
 
+// What's paid to end a leg is no more than the tree paid to drive it.
 proof fn leg_is_imitated(
   imitation: Imitation,
   leg: Leg,
@@ -266,8 +266,6 @@ proof fn leg_is_imitated(
   )
 
   costs_its_route(trip, tree, seen)
-  prove imitation.trip_share(total_cost(trip, tree, seen) - paid * days_with(trip.roads, seen)) >= 0
-  cheaper_has_less_share(imitation, 0, driven, known, seen)
   cheaper_has_less_share(imitation, trip.penalty, driven, known, seen)
   if imitation.link_to_drive(leg, end, known) is some(link) {
     cheaper_has_less_share(imitation, link.cost, driven, known, seen)
@@ -289,13 +287,19 @@ proof fn cheaper_has_less_share(
   claim if low <= high {
     imitation.game_share(low * game_days) <= imitation.trip_share(high * trip_days)
   }
-
-  share = imitation.game_share(game_days)
-  prove share >= 0
-  prove imitation.game_share(low * game_days) == low * share
-  prove imitation.trip_share(high * trip_days) == high * share
 }
 
+// If a route joins up, so does its beginning.
+proof fn route_begins(roads: [Road], route: [Int], start: Str, size: Int) {
+  require 0 <= size <= route.size
+  claim if end_of(roads, route, start) is not none {
+    end_of(roads, route[..size], start) is not none
+  }
+
+  if size < route.size { route_begins(roads, route[..route.size - 1], start, size) }
+}
+
+// The imitation has yet to pay for the leg, and the tree has already paid for part of its route.
 proof fn tree_is_imitated(
   imitation: Imitation,
   tree: Tree,
@@ -331,9 +335,7 @@ proof fn tree_is_imitated(
     if far_end(trip.roads, number, here) is some(next) {
       drive_is_imitated(imitation, leg, here, number, next, known, seen)
       longer = Leg { start: leg.start, route: leg.route + [number] }
-      driven = route_cost(trip.roads, longer.route)
       paid = route_cost(trip.roads, tree.route[..done + 1])
-      prove extra == driven - paid and paid <= route_cost(trip.roads, tree.route)
       if imitation.junctions.places.has(next) {
         fresh = Leg { start: next, route: [] }
         rest = imitation.of(tree, done + 1, next, fresh, known)
@@ -345,6 +347,8 @@ proof fn tree_is_imitated(
     }
   } else if tree.then is :look(look) {
     risk_has_link(imitation, leg, here, look.road)
+
+    // The two sides share the days between them, in the tree as in its imitation.
     look_splits_days(trip.roads, seen, look.road)
     if imitation.link_to_see(here, look.road) is some(link) {
       sighting_is_imitated(imitation, link, seen_open(look), known, seen)
@@ -373,6 +377,7 @@ proof fn tree_is_imitated(
   }
 }
 
+// If a tree beat the price, its imitation would too.
 internal proof fn no_tree_is_better(
   imitation: Imitation,
   price: Price,
@@ -392,8 +397,6 @@ internal proof fn no_tree_is_better(
 
   leg = Leg { start: trip.start, route: [] }
   tree_is_imitated(imitation, tree, trip.start, 0, trip.start, leg, known, [])
-  unfold game.is_unbeatable(price, imitation.junctions.start, known)
   prove game.costs_at_least(imitation.of(tree, 0, trip.start, leg, known), known, price)
-  prove game.days(known) > 0
   prove is_lower_bound(Ratio { top: price.expected, bottom: game.scale }, price.worst, trip, tree)
 }

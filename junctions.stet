@@ -154,7 +154,6 @@ internal fn Junctions.ways(
 
   is_forward = direction == :from_origin
   while queue.pop(is_cheaper) is some((cost, at)) {
-    invariant ways.size == @all.size and is_within(ways, origin, 0)
     invariant every link in @links {
       if can_use(link) returns true {
         is_no_shortcut(link, direction, ways)
@@ -165,7 +164,6 @@ internal fn Junctions.ways(
     if ways[at]?.cost != cost { continue }
     indexes = if is_forward { @all[at].exits[..] } else { @all[at].entries[..] }
     for done, index in indexes {
-      invariant ways.size == @all.size and is_within(ways, origin, 0)
       invariant ways[at] is some(way) and way.cost == cost
       invariant every other, link in @links {
         if can_use(link) returns true {

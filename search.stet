@@ -79,18 +79,13 @@ internal fn best_tree(trip: Trip, max_states: Size) -> Found fails TooManyStates
   start = State { at: junctions.start, known: List.filled(closures.size, Status.unseen) }
 
   var scale = Nat.from_u64(1)
-  for closure in closures {
-    invariant scale.value() > 0
-
-    scale = scale.mul(nat(closure.out_of))
-  }
+  for closure in closures { scale = scale.mul(nat(closure.out_of)) }
 
   var search = Search { junctions, closures, penalty: trip.penalty, scale, max_states }
   value = search.value_of(start)
   expected_cost = reduced(value.expected, search.scale)
 
   spec imitation = Imitation { trip, junctions: search.junctions, game: search.game() }
-  prove imitation.is_valid()
   prove every other: Tree {
     if is_well_formed(trip, other, trip.start, []) {
       is_lower_bound(expected_cost.ratio(), value.worst, trip, other)

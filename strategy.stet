@@ -131,10 +131,6 @@ proof fn lower_is_unbeatable(game: Game, low: Price, high: Price, at: Int, known
   claim if game.is_valid() and low.is_at_most(high) and game.is_unbeatable(high, at, known) {
     game.is_unbeatable(low, at, known)
   }
-
-  unfold game.is_unbeatable(high, at, known)
-  unfold game.is_unbeatable(low, at, known)
-  prove if game.is_valid() { game.days(known) > 0 }
 }
 
 // A strategy can ignore a risk that has been seen, and then it does just as it would have.
@@ -159,6 +155,8 @@ proof fn seeing_is_free(game: Game, strategy: Strategy, at: Int, known: [Status]
     } else if link.risk != risk {
       seeing_is_free(game, if_open, at, with_status(known, link, :open), risk)
       seeing_is_free(game, if_closed, at, with_status(known, link, :closed), risk)
+
+      // It makes no difference which of two risks is seen first.
       prove with_status(open, link, :open)
         == with_status(known, link, :open).with_item_at(risk, :open)
       prove with_status(open, link, :closed)
@@ -195,18 +193,15 @@ internal proof fn looking_is_unbeatable(
 
   claim game.is_unbeatable(price, at, known)
 
+  // Weighing the two sides by their chances is the same as adding up their days.
   seeing_shares_days(game.closures, known, risk, :open)
   seeing_shares_days(game.closures, known, risk, :closed)
   prove price.expected * game.days(known)
     == if_open.expected * game.days(open) + if_closed.expected * game.days(closed)
-  unfold game.is_unbeatable(if_open, at, open)
-  unfold game.is_unbeatable(if_closed, at, closed)
   prove every strategy: Strategy {
     if game.allows(strategy, at, known) { game.costs_at_least(strategy, known, price) }
   } by {
     seeing_is_free(game, strategy, at, known, risk)
-    prove game.costs_at_least(strategy, open, if_open)
-    prove game.costs_at_least(strategy, closed, if_closed)
   }
 }
 
@@ -317,12 +312,9 @@ proof fn begins_with_a_move(
 
   prove game.days(known) > 0
 
-  if game.is_stop(at, known) {
-    if ways_to_stops[at] is some(way) {
-      lower_is_unbeatable(game, game.less(price, paid), game.less(price, way.cost), at, known)
-      unfold game.is_unbeatable(game.less(price, paid), at, known)
-    }
-  } else if strategy is :drive(link, rest) {
+  // At a stop, it's already known that nothing beats the price.
+  if game.is_stop(at, known) { return }
+  if strategy is :drive(link, rest) {
     begins_with_a_move(
       game,
       rest,
