@@ -43,6 +43,9 @@ UnknownPlace is Shown {
 // set `max_states`, where a state is a place together with what has been seen.
 pub fn plan(take trip: Trip, max_states: Size = system.no_limit) -> Plan
     fails UnknownPlace | TooManyStates {
+  claim (fails UnknownPlace)
+    == (trip.start != trip.destination
+      and not (is_on_map(trip.roads, trip.start) and is_on_map(trip.roads, trip.destination)))
   claim if succeeds { identical(result.trip, old trip) }
 
   // No other plan for the trip is expected to cost less, or the same with a lower worst case.
@@ -67,6 +70,10 @@ pub fn plan(take trip: Trip, max_states: Size = system.no_limit) -> Plan
   }
 
   best
+}
+
+spec fn is_on_map(roads: [Road], name: Str) -> Bool {
+  any road in roads { road.from == name or road.to == name }
 }
 
 fn require_place(roads: [Road], name: Str) fails UnknownPlace {

@@ -14,3 +14,10 @@ test "a fraction can outgrow an Int" {
   expect "{tiny.mul(tiny).add(Fraction.of(1))}"
     == "1000000000000000000000001/1000000000000000000000000"
 }
+
+test "a fraction has a float even if its terms are too large for one" {
+  nearly_one = Fraction.of(999_999_999_999_999_999, 1_000_000_000_000_000_000)
+  var product = Fraction.of(1, 4)
+  for _ in 0..20 { product = product.mul(nearly_one) }
+  expect product.denominator.bit_length() > 1024 and product.to_float() == 0.25
+}
