@@ -73,19 +73,47 @@ These hold for every `Plan`, and for every combination of closures that can happ
 - They drive only roads that join up, and never a closed one.
 - They end at the destination, or give up.
 - Exactly one branch fits the combination, and it has that trip's cost and ending.
-- A branch's chance is the product of the chances of what it sees, which is never 0. The expected
-  cost is exactly the sum of each branch's chance times its cost.
-- No trip costs more than the worst case, and some branch costs just that.
+- A branch's chance is the product of the chances of what it sees, which is never 0. The branches'
+  chances add up to 1. The expected cost is exactly the sum of each branch's chance times its cost.
+- No trip costs more than the worst case, and some combination whose chance isn't 0 costs just that.
 - `follow` gives that trip's cost and ending, and a route that joins up, has no closed road and ends
   at the destination unless the traveler gave up. It refuses only a closure that can't happen.
 
-The first three are **checked on every call**: the search isn't proved, so its tree goes through the
-proved check in `Plan.from_tree`, and `plan` would panic sooner than return an unsafe one. Reducing
-a fraction is also checked as it runs. The claims are in plan.stet and journey.stet, and their terms
-are in rules.stet.
+And of the two ways to get a `Plan`, on a map of any size:
+- `Plan.from_tree` accepts a tree if and only if its roads join up, it drives only roads that never
+  close or were seen open, it looks only at an uncertain road that's in front of the traveler and
+  hasn't been seen, and it arrives only at the destination.
+- If `detours.plan` returns a plan, **no other plan for that trip has a lower expected cost**, or
+  the same one with a lower worst case. That covers every tree that `Plan.from_tree` accepts.
+- `detours.plan` fails with `UnknownPlace` in just the cases that the table above gives.
+
+### Where the proofs stop
+The costs that the search works out are proved to be ones that no tree can beat. Writing out its
+tree isn't proved, so two things are **checked on every call** of `detours.plan`: that the tree is
+safe, by `Plan.from_tree`, and that it has exactly those costs. `plan` would panic sooner than
+return an unsafe plan or a dearer one. The divisions that reduce a fraction or weigh a look are also
+checked as they run.
+
+The proofs are about calls that return. They rely on the claims of Stet's own `big` and `graph`
+packages. `stet prove` lists the search's three filters on links as assumed to return.
+
+### Where to find them
+The claims are in detours.stet, plan.stet and journey.stet, and their terms are in rules.stet and
+fraction.stet. The proof that no plan is cheaper goes through these files:
+
+| File | What it shows |
+|-|-|
+| days.stet | A plan's expected cost can be worked out from its tree, in whole numbers. |
+| junctions.stet, legs.stet | Shrinking the map to its junctions loses no way that's worth driving. |
+| imitation.stet | So any tree has a strategy between junctions that costs no more. |
+| strategy.stet, search.stet | No such strategy beats the search's answer, though it skips most. |
 
 ## What's only tested
-- That the search ends, that its tree passes the check, and that **no other plan is cheaper**. It's
-  compared with a slow model on generated maps (tests/model.tests).
-- That the check accepts safe trees, and what it says of unsafe ones.
-- `UnknownPlace`, `max_states`, the outline, and that fractions are in lowest terms.
+- That `detours.plan` ends and doesn't panic, so that its tree passes both checks. It's compared
+  with a slow model on generated maps of up to nine places (tests/model.tests), and run on maps of
+  fourteen places and on three large ones (test/large.sh).
+- That a way which is known to be open is driven if it costs just the penalty, and that a look whose
+  sides are the same is left out.
+- The outline, which a test follows as a traveler would (tests/outline.tests).
+- Which `Flaw` an unsafe tree gets, what each failure names, and its text.
+- `max_states`, `to_float`, and that fractions are in lowest terms.
