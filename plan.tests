@@ -88,6 +88,13 @@ test "an outline indents looks inside looks, and gives each leaf its own branch"
   ]
 }
 
+test "a place's name can't add a line to an outline" {
+  var trip = mountain()
+  trip.roads[climb].to = "Gate\nArrive.\n"
+  expect Plan.from_tree(trip, Tree { route: [climb], then: :give_up }).outline().lines()
+    == ["Drive to Gate\u{fffd}Arrive.\u{fffd} by road 0.", "Give up. (chance 1, cost 1010)"]
+}
+
 test "any tree is either refused or has chances that add up to 1" (tree: Tree) {
   plan = Plan.from_tree(mountain(), tree) catch _ { return }
   var total = Fraction.of(0)
