@@ -24,5 +24,7 @@
 - A look whose two sides are the same is left out of the tree.
 - A destination that has roads but can't be reached gets a plan to give up, and isn't an error.
 - Names of places are compared exactly, so "home" isn't "Home".
+- In an outline or a failure's text, a control character or a direction mark in a name is written as
+  U+FFFD, so that a name can't add a line. Fields such as `UnknownPlace.name` keep the exact name.
 - Twin roads between two places, roads that loop back and roads that cost 0 are all allowed.
 - A penalty is from 0 to 2^62, so that a total always fits in an Int.

@@ -7,7 +7,7 @@ import ./rules {
   is_chance_of, is_safe, is_sure, is_well_formed, route_cost,
 }
 import ./tree { Branch, Sighting, Tree }
-import ./trip { Road, Trip }
+import ./trip { Road, Trip, shown_name }
 
 // Why a tree was refused. Each number is a road's.
 pub type Flaw =
@@ -25,7 +25,7 @@ pub Flaw is Shown {
       :may_be_closed(road) => "road {road} is driven though it may be closed"
       :already_known(road) => "road {road} is looked at though its state is known"
       :stops_short(place) =>
-        "the traveler is said to arrive at {place}, which isn't the destination"
+        "the traveler is said to arrive at {shown_name(place)}, which isn't the destination"
     }
   }
 }

@@ -34,7 +34,7 @@ pub type TooManyStates = search.TooManyStates
 pub data UnknownPlace { name: Text }
 
 UnknownPlace is Shown {
-  fn text(self) -> Text { "no road begins or ends at {@name}" }
+  fn text(self) -> Text { "no road begins or ends at {trips.shown_name(@name)}" }
 }
 
 // Returns the plan with the lowest expected cost, and of those, one with the lowest worst case.

@@ -16,7 +16,7 @@ fn Outline.add(edit self, plan: Plan, tree: Tree, start: Str, indent: Str) {
   var here = start
   for number in tree.route {
     here = next_place(plan.trip, number, here)
-    @text.add("{indent}Drive to {here} by road {number}.\n")
+    @text.add("{indent}Drive to {shown_name(here)} by road {number}.\n")
   }
 
   :look(look) = tree.then else {
@@ -31,7 +31,8 @@ fn Outline.add(edit self, plan: Plan, tree: Tree, start: Str, indent: Str) {
     return
   }
 
-  @text.add("{indent}If road {look.road} to {next_place(plan.trip, look.road, here)} is open:\n")
+  beyond = next_place(plan.trip, look.road, here)
+  @text.add("{indent}If road {look.road} to {shown_name(beyond)} is open:\n")
   @add(plan, look.if_open, here, "{indent}  ")
   @text.add("{indent}If it's closed:\n")
   @add(plan, look.if_closed, here, "{indent}  ")

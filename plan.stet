@@ -12,7 +12,7 @@ import ./rules {
   is_chance_of, is_safe, is_well_formed, route_cost, total_chance, weighted_sum,
 }
 import ./tree { Branch, Ending, Sighting, Tree }
-import ./trip { Road, Trip }
+import ./trip { Road, Trip, shown_name }
 
 pub type Plan {
   pub readonly trip: Trip,

@@ -1,5 +1,7 @@
 // What the user supplies: the roads, where the trip starts and ends, and the price of giving up.
 
+import printf
+
 // An exact probability, such as 1 time out of 3.
 pub data Chance { times: Int, out_of: Int } where 0 <= times <= out_of and out_of > 0
 
@@ -33,6 +35,9 @@ internal fn Road.is_uncertain(self) -> Bool { not @is_always_open() and not @is_
 pub fn Road.leads_from(self, place: Str) -> Str? {
   if @from == place { @to } else if @to == place and not @is_one_way { @from } else { none }
 }
+
+// A place's name as it's written for a person, so that it can't add a line or steer a terminal.
+internal fn shown_name(place: Str) -> Text { printf.replace_control_chars(place) }
 
 // The range leaves room in an Int for the roads that were driven before giving up.
 pub type Penalty = Int where 0 <= it <= 1 << 62
