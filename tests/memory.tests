@@ -1,6 +1,7 @@
 // `max_states` only limits the search, so the work before it has to stay small by itself.
 
 import detours { Chance, Road, Trip }
+import random
 import tasks
 
 // Returns the trip's worst case. The test fails if planning it takes more memory than this.
@@ -28,4 +29,21 @@ test "a highway isn't stored again for each pair of farms at its two ends" {
 
   trip = Trip { roads, start: "Lane 1000", destination: "Lane 1002", penalty: 5000 }
   expect worst_case_within(trip, 16 << 20) == 1002
+}
+
+// The highway has some bypasses, and farms anywhere along it. The trip needs only one state.
+test "memory grows no faster than the uncertain roads times all the roads" (seed: u32) {
+  set_time_limit(120s)
+  var rng = random.new(seed)
+  (length, farm_count) = (1 + rng.below(1000), rng.below(120))
+  var roads = highway(length)
+  for _ in 0..rng.below(4) {
+    roads.push(Road { from: "{rng.below(length)}", to: "{rng.below(length)}", cost: u32(length) })
+  }
+
+  for _ in 0..farm_count { add_farm(edit roads, rng.below(length + 1)) }
+
+  trip = Trip { roads, start: "0", destination: "{length}", penalty: 5000 }
+  memory = (1 << 20) + 100 * farm_count * roads.size
+  expect worst_case_within(trip, memory) == length
 }
