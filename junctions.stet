@@ -6,12 +6,14 @@ import ./legs {
   Leg, are_cheapest, covers_legs, covers_risks, exit_node, extends, has_edges, has_sure_link,
   is_relaxed, leg_end, leg_is_no_shortcut, more_links_cover_legs,
 }
+import ./routes { Route, Routes }
 import ./rules { is_in_doubt, route_cost }
 import ./trip { Trip }
 
 // A way from one junction to another that passes through none. It's either one uncertain road,
 // whose index in `Junctions.risks` is `risk`, or the cheapest route over roads that never close.
-internal data Link { from: Size, to: Size, cost: Int, route: List<Int>, risk: Size? = none }
+// Its roads are in `Junctions.routes`.
+internal data Link { from: Size, to: Size, cost: Int, route: Route, risk: Size? = none }
   where cost >= 0
 
 // The links that begin and end at a junction, as indexes in `Junctions.links`.
@@ -22,6 +24,7 @@ internal data Junction { exits: List<Size> = [], entries: List<Size> = [] }
 internal type Junctions {
   internal readonly all: List<Junction>,
   internal readonly links: List<Link>,
+  internal readonly routes: Routes,
   internal readonly risks: List<Int>,
   internal readonly start: Size,
   internal readonly places: ProofOnly<Map<Text, Size>>,
@@ -65,7 +68,7 @@ internal fn Junctions.of(trip: Trip) -> Junctions {
   claim result.covers(trip)
 
   // Places are numbered as they're met, so the junctions get the lowest numbers.
-  var places = Map<Text, Size>(), risks = List<Int>(), links = List<Link>()
+  var places = Map<Text, Size>(), risks = List<Int>(), links = List<Link>(), routes = Routes()
   _ = number_of(edit places, trip.destination)
   start = number_of(edit places, trip.start)
 
@@ -78,7 +81,7 @@ internal fn Junctions.of(trip: Trip) -> Junctions {
     if not road.is_uncertain() { continue }
     from = number_of(edit places, road.from)
     to = number_of(edit places, road.to)
-    link = Link { from, to, cost: road.cost, route: [number], risk: risks.size }
+    link = Link { from, to, cost: road.cost, route: routes.add([number]), risk: risks.size }
     links.push(link)
     if not road.is_one_way { links.push(Link { ..link, from: to, to: from }) }
     risks.push(number)
@@ -87,7 +90,7 @@ internal fn Junctions.of(trip: Trip) -> Junctions {
   var all = List.filled(places.size, Junction {})
   links.retain(link => link.from != destination)
   numbers: ProofOnly<Map<Text, Size>> = proof_only(places)
-  sure = sure_links(trip, places)
+  sure = sure_links(trip, places, edit routes)
   prove every from in destination + 1..numbers.size {
     covers_legs(trip, numbers, links + sure, from)
   } by {
@@ -102,7 +105,7 @@ internal fn Junctions.of(trip: Trip) -> Junctions {
     all[link.to].entries.push(index)
   }
 
-  Junctions { all, links, risks, start, places: numbers }
+  Junctions { all, links, routes, risks, start, places: numbers }
 }
 
 // The cheapest way between a junction and the origin of a search, by its cost and the link at the
@@ -194,13 +197,13 @@ internal fn Junctions.route_to(self, to: Size, ways: [Way?]) -> List<Int> {
     at = @links[index].from
   }
 
-  links.reversed().flat_map(index => @links[index].route)
+  links.reversed().flat_map(index => @routes.roads(@links[index].route))
 }
 
 fn is_cheaper(a: (Int, Size), b: (Int, Size)) -> Bool { a.0 < b.0 }
 
 // Returns the links over roads that never close. `places` starts with just the junctions.
-fn sure_links(trip: Trip, take places: Map<Text, Size>) -> List<Link> {
+fn sure_links(trip: Trip, take places: Map<Text, Size>, edit routes: Routes) -> List<Link> {
   proved require every _, junction in places { junction < places.size }
   claim every link in result { link.risk is none }
   claim every from in destination + 1..places.size { covers_legs(trip, places, result, from) }
@@ -251,6 +254,7 @@ fn sure_links(trip: Trip, take places: Map<Text, Size>) -> List<Link> {
 
     prove are_cheapest(trip, places, junction_count, found)
 
+    var added = Map<Size, Route>()
     spec before = links
     for to in 0..junction_count {
       invariant before.is_prefix_of(links)
@@ -261,9 +265,9 @@ fn sure_links(trip: Trip, take places: Map<Text, Size>) -> List<Link> {
       }
 
       if to == from { continue }
-      path = paths.path(to) else continue
-      route = path.edges.map(edge => road_of_edge[edge])
-      links.push(Link { from, to, cost: path.cost, route })
+      cost = paths.cost(to) else continue
+      route = routes.add_path(paths, to, road_of_edge, edit added)
+      links.push(Link { from, to, cost, route })
     }
 
     prove every leg: Leg {

@@ -1,15 +1,25 @@
 import ./samples { climb, mountain, pass, valley }
 import ./trip { Chance, Road }
 
+// A link with its roads written out.
+data FullLink { from: Size, to: Size, cost: Int, route: List<Int>, risk: Size? = none }
+
+fn Junctions.full_links(self) -> List<FullLink> {
+  @links.map(link => {
+    Link { from, to, cost, route, risk } = link
+    FullLink { from, to, cost, route: @routes.roads(route), risk }
+  })
+}
+
 // In the mountain trip, Lake is junction 0, Home is 1 and Gate is 2.
 test "a link is an uncertain road, or a route that passes no junction" {
   junctions = Junctions.of(mountain())
   expect junctions.risks == [pass] and junctions.start == 1
-  expect junctions.links == [
-    Link { from: 2, to: 0, cost: 10, route: [pass], risk: 0 },
-    Link { from: 1, to: 0, cost: 50, route: [valley] },
-    Link { from: 1, to: 2, cost: 10, route: [climb] },
-    Link { from: 2, to: 1, cost: 10, route: [climb] },
+  expect junctions.full_links() == [
+    FullLink { from: 2, to: 0, cost: 10, route: [pass], risk: 0 },
+    FullLink { from: 1, to: 0, cost: 50, route: [valley] },
+    FullLink { from: 1, to: 2, cost: 10, route: [climb] },
+    FullLink { from: 2, to: 1, cost: 10, route: [climb] },
   ]
 
   expect junctions.all[2] == Junction { exits: [0, 3], entries: [2] }
@@ -17,10 +27,22 @@ test "a link is an uncertain road, or a route that passes no junction" {
 
 test "a road that never closes is part of a route, and one that's always closed is left out" {
   open = Junctions.of(mountain(Chance.percent(0)))
-  expect open.links == [Link { from: 1, to: 0, cost: 20, route: [climb, pass] }]
+  expect open.full_links() == [FullLink { from: 1, to: 0, cost: 20, route: [climb, pass] }]
 
   closed = Junctions.of(mountain(Chance.percent(100)))
-  expect closed.links == [Link { from: 1, to: 0, cost: 50, route: [valley] }]
+  expect closed.full_links() == [FullLink { from: 1, to: 0, cost: 50, route: [valley] }]
+}
+
+test "routes that begin the same way each keep their own roads" {
+  var trip = mountain()
+  trip.roads[climb].from = "Fork"
+  trip.roads[valley].from = "Fork"
+  trip.roads.push(Road { from: "Home", to: "Bridge", cost: 1 })
+  trip.roads.push(Road { from: "Bridge", to: "Fork", cost: 1 })
+  expect Junctions.of(trip).full_links().filter(link => link.from == 1) == [
+    FullLink { from: 1, to: 0, cost: 52, route: [3, 4, valley] },
+    FullLink { from: 1, to: 2, cost: 12, route: [3, 4, climb] },
+  ]
 }
 
 test "a one-way road is only linked forward" {
