@@ -76,8 +76,9 @@ These hold for every `Plan`, and for every combination of closures that can happ
 - A branch's chance is the product of the chances of what it sees, which is never 0. The branches'
   chances add up to 1. The expected cost is exactly the sum of each branch's chance times its cost.
 - No trip costs more than the worst case, and some combination whose chance isn't 0 costs just that.
-- `follow` gives that trip's cost and ending, and a route that joins up, has no closed road and ends
-  at the destination unless the traveler gave up. It refuses only a closure that can't happen.
+- `follow` gives that trip's route, cost and ending. The route joins up, has no road that's listed
+  as closed or is always closed, and ends at the destination unless the traveler gave up. `follow`
+  refuses only a closure that can't happen.
 
 And of the two ways to get a `Plan`, on a map of any size:
 - `Plan.from_tree` accepts a tree if and only if its roads join up, it drives only roads that never

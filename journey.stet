@@ -25,7 +25,16 @@ pub fn Plan.follow(self, closed: Set<Int>) -> Journey fails ImpossibleClosure {
   }
 
   claim if succeeds {
-    result.cost == cost_of(@trip, @tree, day) and result.ending == ending_of(@tree, day)
+    result.route == route_of(@tree, day)
+      and result.cost == cost_of(@trip, @tree, day)
+      and result.ending == ending_of(@tree, day)
+  }
+
+  // A road that's always closed isn't driven, even if the caller didn't list it.
+  claim if succeeds {
+    every number in result.route {
+      @trip.roads.get(number) is some(road) and times_of(road, false) > 0
+    }
   }
 
   for number in closed {
@@ -33,6 +42,7 @@ pub fn Plan.follow(self, closed: Set<Int>) -> Journey fails ImpossibleClosure {
     if road.is_always_open() { fail ImpossibleClosure { road: number } }
   }
 
+  proof drives_what_can_be_open(@trip, @tree, @trip.start, [], day)
   walk(@trip, @tree, closed)
 }
 
@@ -52,6 +62,7 @@ spec fn is_completed(trip: Trip, start: Str, closed: SpecSet<Int>, journey: Jour
 fn walk(trip: Trip, tree: Tree, closed: Set<Int>) -> Journey {
   spec day = SpecSet.of(closed.keys())
 
+  claim result.route == route_of(tree, day)
   claim result.cost == cost_of(trip, tree, day) and result.ending == ending_of(tree, day)
   claim every start: Text {
     if is_safe(trip, tree, start, day) { is_completed(trip, start, day, result) }
@@ -74,6 +85,25 @@ fn walk(trip: Trip, tree: Tree, closed: Set<Int>) -> Journey {
 
   cost = add_costs(trip.roads, tree.route) + rest.cost
   Journey { route: tree.route + rest.route, cost, ending: rest.ending }
+}
+
+proof fn drives_what_can_be_open(
+  trip: Trip,
+  tree: Tree,
+  start: Str,
+  seen: [Sighting],
+  closed: SpecSet<Int>,
+) {
+  require is_well_formed(trip, tree, start, seen)
+  require every sighting in seen { is_in_doubt(trip.roads, sighting.road, []) }
+  claim every number in route_of(tree, closed) {
+    trip.roads.get(number) is some(road) and times_of(road, false) > 0
+  }
+
+  if tree.then is :look(look) and end_of(trip.roads, tree.route, start) is some(here) {
+    drives_what_can_be_open(trip, look.if_open, here, seen + [seen_open(look)], closed)
+    drives_what_can_be_open(trip, look.if_closed, here, seen + [seen_closed(look)], closed)
+  }
 }
 
 proof fn routes_join(roads: [Road], first: [Int], second: [Int], start: Str) {

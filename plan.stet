@@ -9,7 +9,8 @@ import ./fraction {
 }
 import ./rules {
   agrees, are_independent, can_happen, cost_of, dearest_cost, end_of, ending_of, has_a_chance,
-  is_chance_of, is_safe, is_well_formed, route_cost, total_chance, weighted_sum,
+  is_chance_of, is_in_doubt, is_safe, is_well_formed, route_cost, route_of, seen_closed, seen_open,
+  times_of, total_chance, weighted_sum,
 }
 import ./tree { Branch, Ending, Sighting, Tree }
 import ./trip { Road, Trip, shown_name }

@@ -97,6 +97,15 @@ internal spec fn route_cost(roads: [Road], route: [Int]) -> Int {
   route.sum(number => Int(roads.get(number)?.cost else 0))
 }
 
+// The roads that the traveler drives, in order.
+internal spec fn route_of(tree: Tree, closed: SpecSet<Int>) -> [Int] {
+  tree.route + match tree.then {
+    :arrive | :give_up => []
+    :look(look) if closed.has(look.road) => route_of(look.if_closed, closed)
+    :look(look) => route_of(look.if_open, closed)
+  }
+}
+
 // What the traveler pays in all.
 internal spec fn cost_of(trip: Trip, tree: Tree, closed: SpecSet<Int>) -> Int {
   route_cost(trip.roads, tree.route) + match tree.then {
