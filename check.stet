@@ -145,8 +145,7 @@ fn check_route(roads: [Road], route: [Int], start: Str, seen: [Sighting]) -> Str
 }
 
 fn is_known_open(roads: [Road], number: Int, seen: [Sighting]) -> Bool {
-  road = roads.get(number) else return false
-  road.is_always_open() or seen.has(Sighting { road: number, is_closed: false })
+  roads[number].is_always_open() or seen.has(Sighting { road: number, is_closed: false })
 }
 
 internal fn add_costs(roads: [Road], route: [Int]) -> Int {

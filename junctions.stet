@@ -192,7 +192,9 @@ internal fn Junctions.ways(
 // Returns the roads that lead to a junction, given the ways from an origin.
 internal fn Junctions.route_to(self, to: Size, ways: [Way?]) -> List<Int> {
   var links = List<Size>(), at = to
-  while ways[at]?.link is some(index) {
+  loop {
+    way = ways[at] else panic("a junction that's driven to has a way")
+    index = way.link else break
     links.push(index)
     at = @links[index].from
   }

@@ -232,7 +232,8 @@ fn Search.next_look(self, state: State, floors: [Int]) -> Size? {
   links = @junctions.links
   unseen = @junctions.all[state.at].exits.filter(index => @is_unseen(index, state.known))
   best = try unseen.min_by(index => links[index].cost + floors[links[index].to])
-  links[best].risk
+  risk = links[best].risk else panic("an unseen link is an uncertain road")
+  risk
 }
 
 // Returns the junctions that are in reach and have something to see, the most promising first.
