@@ -7,6 +7,13 @@
   may give up anywhere, even at the start and even when a way is still open.
 - **Are chances of 0 and 1 part of "every combination"?** Here they're known from the start. Such a
   road is never looked at, and a case that can't happen doesn't count toward the worst case.
+- **How many is "a few" uncertain roads?** Here there's no limit, and the plan is always the best
+  one, so a hard map takes 20 s with 13 of them and over a minute with 14. A dead end that's seen on
+  the way counts too. More would need further pruning, with its proof, or plans that are only nearly
+  the best.
+- **Should a tie go to the plan that drives fewer roads?** Here it doesn't, so a plan can go out and
+  back along a road that costs 0 for no gain. The alternative is a third rule for ties, after the
+  expected cost and the worst case.
 
 ## Rules that must always hold
 1. The plan never depends on whether a road is closed until I've stood where I can see it.

@@ -52,19 +52,28 @@ return none if they're out of range. The penalty is paid on top of what has been
 | `Plan.from_tree(trip, tree)` | A tree of your own, checked and priced. It fails with a `Flaw` if the tree is unsafe, or looks at a road whose state is known. |
 
 ## How large a map can be
-Ordinary roads are cheap, but each uncertain one can triple the search and double the tree. About 15
-are comfortable, and many more if few of them matter. These times are from bench/main.stet:
+Each uncertain road can triple the search and double the tree. About 10 are comfortable, and beyond
+that it depends on the map's shape. A road that's too far out of the way to help costs little, but
+one that's seen along the way can double the search even if it's a dead end. These times are from
+bench/main.stet:
 
 | Map | Uncertain roads | Branches | Time | Memory |
 |-|-:|-:|-:|-:|
 | A grid of 500,000 roads | 12 | 12 | 1.3 s | 120 MB |
 | A row of passes | 40 | 81 | 2 ms | 2 MB |
+| A river with 12 bridges, and then a pass | 13 | 25 | 20 s | 980 MB |
+| One pass, and 20 dead ends at the start | 21 | 2 | 6 s | 830 MB |
 | Seven places, all joined by uncertain roads | 21 | 61,514 | 3.5 s | 420 MB |
 | A line of stages, each with a shortcut | 20 | 1,048,576 | 12 s | 670 MB |
 
+Ordinary roads don't add states, but each branch holds its own copy of the last roads that it drives.
+So 32,768 branches that all end with the same 10,000 roads take 2.5 GB.
+
 There's no limit by default. `detours.plan(trip, max_states: 100_000)` fails with `TooManyStates`
-once it has tried that many pairs of a place and what's been seen. If trips come from strangers,
-limit their number of roads too, since each state takes longer with more uncertain roads.
+once it has tried that many pairs of a place and what's been seen. That doesn't bound memory by
+itself. Preparing the map grows with the uncertain roads times all the roads, each state with the
+uncertain roads, and the tree with the states times the length of a route. So if trips come from
+strangers, limit both the number of roads and how many are uncertain.
 
 ## What's proved
 These hold for every `Plan`, and for every combination of closures that can happen:
@@ -117,4 +126,7 @@ fraction.stet. The proof that no plan is cheaper goes through these files:
   sides are the same is left out.
 - The outline, which a test follows as a traveler would (tests/outline.tests).
 - Which `Flaw` an unsafe tree gets, what each failure names, and its text.
-- `max_states`, `to_float`, and that fractions are in lowest terms.
+- That a place's name can't add a line to an outline or a failure's text (tests/names.tests).
+- When `detours.plan` fails with `TooManyStates` (tests/limit.tests), and how much memory it takes
+  to prepare a map (tests/memory.tests).
+- `to_float`, and that fractions are in lowest terms.

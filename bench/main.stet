@@ -4,6 +4,8 @@
 //     passes   a row of passes, any one of which will do
 //     stages   a line of stages, each with an uncertain shortcut, so the tree doubles at each
 //     tangle   a few places, with only uncertain roads between them
+//     bridges  a river with uncertain bridges, and then one more uncertain road
+//     farms    one pass, and uncertain dead ends at the start, none of which matters
 
 import detours { Chance, Road, Trip }
 import random
@@ -66,6 +68,26 @@ fn tangle(count: Int, edit rng: random.Rng) -> Trip {
   Trip { roads, start: "0", destination: "{last}", penalty: 10_000 }
 }
 
+fn bridges(count: Int, edit rng: random.Rng) -> Trip {
+  var roads = List<Road>()
+  for at in 1..count {
+    roads.push(sure("start", "near {at}", 1 + rng.below(3)))
+    roads.push(uncertain("near {at}", "far {at}", 100 + rng.below(10), edit rng))
+    roads.push(sure("far {at}", "gate", 1 + rng.below(3)))
+  }
+
+  roads.push(uncertain("gate", "end", 10, edit rng))
+  roads.push(sure("gate", "end", 1000))
+  Trip { roads, start: "start", destination: "end", penalty: 10_000 }
+}
+
+fn farms(count: Int, edit rng: random.Rng) -> Trip {
+  var roads: List<Road> = [sure("start", "gate", 10), uncertain("gate", "end", 10, edit rng)]
+  for at in 1..count { roads.push(uncertain("start", "farm {at}", 10, edit rng)) }
+
+  Trip { roads, start: "start", destination: "end", penalty: 10_000 }
+}
+
 fn sure(from: Str, to: Str, cost: Int) -> Road { Road { from, to, cost: u32(cost) } }
 
 fn uncertain(from: Str, to: Str, cost: Int, edit rng: random.Rng) -> Road {
@@ -73,7 +95,7 @@ fn uncertain(from: Str, to: Str, cost: Int, edit rng: random.Rng) -> Road {
 }
 
 fn usage() -> u8 {
-  Log.line("usage: bench grid|passes|stages|tangle COUNT")
+  Log.line("usage: bench grid|passes|stages|tangle|bridges|farms COUNT")
   2
 }
 
@@ -88,6 +110,8 @@ fn main() -> u8 {
     "passes" => passes(count, edit rng)
     "stages" => stages(count, edit rng)
     "tangle" => tangle(count, edit rng)
+    "bridges" => bridges(count, edit rng)
+    "farms" => farms(count, edit rng)
     else => return usage()
   }
 
