@@ -66,8 +66,8 @@ bench/main.stet:
 | Seven places, all joined by uncertain roads | 21 | 61,514 | 3.5 s | 420 MB |
 | A line of stages, each with a shortcut | 20 | 1,048,576 | 12 s | 670 MB |
 
-Ordinary roads don't add states, but each branch holds its own copy of the last roads that it drives.
-So 32,768 branches that all end with the same 10,000 roads take 2.5 GB.
+Ordinary roads don't add states, but each branch holds its own copy of the last roads that it
+drives. So 32,768 branches that all end with the same 10,000 roads take 2.5 GB.
 
 There's no limit by default. `detours.plan(trip, max_states: 100_000)` fails with `TooManyStates`
 once it has tried that many pairs of a place and what's been seen. That doesn't bound memory by

@@ -244,6 +244,7 @@ fn sure_links(trip: Trip, take places: Map<Text, Size>, edit routes: Routes) -> 
 
   var links = List<Link>()
   for from in destination + 1..junction_count {
+    // Adding this junction's links keeps those of the earlier ones.
     invariant every earlier in destination + 1..from {
       covers_legs(trip, junctions, links, earlier)
     }
