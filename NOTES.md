@@ -1,19 +1,7 @@
 # Notes
 
 ## Open questions about the spec
-- **From where is a road seen?** The spec says "on reaching" it. Here that's any place from which
-  it can be driven: both ends of a two-way road, and only the entrance of a one-way road.
-- **Is the penalty instead of what's been driven, or on top?** Here it's on top, and the traveler
-  may give up anywhere, even at the start and even when a way is still open.
-- **Are chances of 0 and 1 part of "every combination"?** Here they're known from the start. Such a
-  road is never looked at, and a case that can't happen doesn't count toward the worst case.
-- **How many is "a few" uncertain roads?** Here there's no limit, and the plan is always the best
-  one, so a hard map takes 20 s with 13 of them and over a minute with 14. A dead end that's seen on
-  the way counts too. More would need further pruning, with its proof, or plans that are only nearly
-  the best.
-- **Should a tie go to the plan that drives fewer roads?** Here it doesn't, so a plan can go out and
-  back along a road that costs 0 for no gain. The alternative is a third rule for ties, after the
-  expected cost and the worst case.
+None.
 
 ## Rules that must always hold
 1. The plan never depends on whether a road is closed until I've stood where I can see it.
@@ -21,11 +9,21 @@
 3. Whichever roads are closed, I end at my destination or am told to give up.
 4. The expected cost is exactly the sum of each branch's cost times its chance.
 5. No trip costs more than the worst case, and the worst case can really happen.
-6. No other plan has a lower expected cost.
+6. If I gave no ceiling, no other plan has a lower expected cost.
+7. A plan that I asked for under a ceiling never costs me more than the ceiling, whichever roads
+   are closed.
+8. No plan within my ceiling has a lower expected cost, and I'm refused only when no plan is within
+   it.
 
 ## Other rules
+- A road is seen from any place where it can be entered, so a one-way road only from its entrance.
+- The penalty is on top of what has been driven, and the traveler may give up anywhere.
+- Chances of 0 and 1 are known from the start. Such a road is never looked at, and a case that can't
+  happen doesn't count toward the worst case.
+- "A few" uncertain roads is about ten. More aren't refused, and a plan is always exactly the best.
 - A road stays open or closed for the whole trip, in both directions. Looking at it is free.
-- Of plans with the same expected cost, one with the lowest worst case is chosen.
+- Of plans with the same expected cost, one with the lowest worst case is chosen. There's no third
+  rule for ties, so a plan may drive a road that costs 0 for no gain.
 - If a way that's known to be open costs exactly the penalty, the traveler drives it and doesn't
   give up.
 - A look whose two sides are the same is left out of the tree.
@@ -35,3 +33,14 @@
   U+FFFD, so that a name can't add a line. Fields such as `UnknownPlace.name` keep the exact name.
 - Twin roads between two places, roads that loop back and roads that cost 0 are all allowed.
 - A penalty is from 0 to 2^62, so that a total always fits in an Int.
+- A ceiling is any whole number. It counts the penalty and the unlikeliest trip, and a trip may cost
+  exactly the ceiling.
+- If the plan with no ceiling is within the ceiling, that very tree is returned.
+- If no plan is within a ceiling, the failure gives the ceiling and the lowest worst case of any
+  plan. An unknown place is reported before that, and that before too many states.
+- The trade-offs are whole plans, each with a higher worst case and a lower expected cost than the
+  one before. They go from the lowest worst case of any plan to the plan with no ceiling. The best
+  plan under any ceiling has the prices of the last one that's within it.
+- A limit on states covers a whole request, however many plans it returns.
+- Time and memory don't depend on how large the costs or the ceiling are.
+- Every plan gives its chance of giving up, in lowest terms. The outline doesn't show it.
