@@ -82,6 +82,16 @@ pub fn Plan.from_tree(take trip: Trip, take tree: Tree) -> Plan fails Flaw {
   Plan { trip, tree, branches, expected_cost, worst_case }
 }
 
+// Returns how likely it is that a traveler who follows the plan is told to give up.
+pub fn Plan.chance_of_giving_up(self) -> Fraction {
+  var total = Fraction.of(0)
+  for branch in @branches {
+    if branch.ending == :gave_up { total = total.add(branch.chance) }
+  }
+
+  total
+}
+
 // A combination of closures that gives these sightings.
 spec fn day_with(roads: [Road], sightings: [Sighting]) -> SpecSet<Int> {
   claim if are_independent(roads, sightings) {

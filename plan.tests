@@ -13,6 +13,18 @@ test "a plan without looks has one cost" {
   expect plan.expected_cost == Fraction.of(cost) and plan.worst_case == cost
 }
 
+test "the chance of giving up is that of all the branches that do, in lowest terms" {
+  (tree, chance) = each(
+    (try_the_pass(), "0"),
+    (look([climb], pass, arrive([pass]), give_up()), "1/4"),
+    (look([climb], pass, give_up(), arrive([climb, valley])), "3/4"),
+    (look([climb], pass, give_up(), give_up()), "1"),
+    (give_up(), "1"),
+  )
+
+  expect "{Plan.from_tree(mountain(), tree).chance_of_giving_up()}" == chance
+}
+
 test "an unsafe tree doesn't become a plan" {
   expect Plan.from_tree(mountain(), arrive([climb, pass])) fails :may_be_closed(1)
 }

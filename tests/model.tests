@@ -212,3 +212,17 @@ test "the expected cost and worst case are those of living through every combina
     expect plan.expected_cost == mean and plan.worst_case == worst
   }
 }
+
+test "the chance of giving up is that of all the combinations on which the traveler does" {
+  for seed in 0..200 {
+    trip = random_trip(seed, 50)
+    plan = detours.plan(trip)
+
+    var total = Fraction.of(0)
+    for (closed, chance) in every_day(trip) {
+      if plan.follow(closed).ending == :gave_up { total = total.add(chance) }
+    }
+
+    expect plan.chance_of_giving_up() == total
+  }
+}
