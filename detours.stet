@@ -6,7 +6,7 @@ import system
 import ./check
 import ./fraction
 import ./plan as plans
-import ./search
+import ./search as searches { Found, Search }
 import ./tree
 import ./trip as trips
 
@@ -27,7 +27,7 @@ pub type Fraction = fraction.Fraction
 
 pub type Journey = plans.Journey
 pub type ImpossibleClosure = plans.ImpossibleClosure
-pub type TooManyStates = search.TooManyStates
+pub type TooManyStates = searches.TooManyStates
 
 // No road begins or ends at the trip's start or destination. That's most likely a misspelled name,
 // which a plan to give up would hide.
@@ -44,9 +44,7 @@ UnknownPlace is Shown {
 // roads and of uncertain roads too, since those decide what each state costs.
 pub fn plan(take trip: Trip, max_states: Size = system.no_limit) -> Plan
     fails UnknownPlace | TooManyStates {
-  claim (fails UnknownPlace)
-    == (trip.start != trip.destination
-      and not (is_on_map(trip.roads, trip.start) and is_on_map(trip.roads, trip.destination)))
+  claim (fails UnknownPlace) == has_unknown_place(trip)
   claim if succeeds { identical(result.trip, old trip) }
 
   // No other plan for the trip is expected to cost less, or the same with a lower worst case.
@@ -56,25 +54,39 @@ pub fn plan(take trip: Trip, max_states: Size = system.no_limit) -> Plan
     }
   }
 
-  if trip.start != trip.destination {
-    require_place(trip.roads, trip.start)
-    require_place(trip.roads, trip.destination)
-  }
+  require_places(trip)
+  var search = Search(trip, max_states)
+  found = search.best_tree(trip)
+  checked(trip, found)
+}
 
-  found = search.best_tree(trip, max_states)
-  best = Plan.from_tree(trip, found.tree) catch flaw {
+// Writing out the search's tree isn't proved, so this checks that it's safe and costs what it
+// should.
+fn checked(take trip: Trip, take found: Found) -> Plan {
+  plan = Plan.from_tree(trip, take found.tree) catch flaw {
     panic("the search made an unsafe tree: {flaw}")
   }
 
-  if best.expected_cost != found.expected_cost or best.worst_case != found.worst_case {
+  if plan.expected_cost != found.expected_cost or plan.worst_case != found.worst_case {
     panic("the search's tree doesn't cost what the search worked out")
   }
 
-  best
+  plan
+}
+
+spec fn has_unknown_place(trip: Trip) -> Bool {
+  trip.start != trip.destination
+    and not (is_on_map(trip.roads, trip.start) and is_on_map(trip.roads, trip.destination))
 }
 
 spec fn is_on_map(roads: [Road], name: Str) -> Bool {
   any road in roads { road.from == name or road.to == name }
+}
+
+fn require_places(trip: Trip) fails UnknownPlace {
+  if trip.start == trip.destination { return }
+  require_place(trip.roads, trip.start)
+  require_place(trip.roads, trip.destination)
 }
 
 fn require_place(roads: [Road], name: Str) fails UnknownPlace {

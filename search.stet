@@ -38,7 +38,7 @@ type Decision { choice: Choice, value: Value }
 // A junction to drive to. It costs `cost` to get there, and at least `floor` to finish that way.
 type Stop { at: Size, cost: Int, floor: Int }
 
-type Search {
+internal type Search {
   junctions: Junctions,
   closures: List<Chance>,
   penalty: Int,
@@ -63,8 +63,32 @@ spec fn Value.price(self) -> Price { Price { expected: @expected.value(), worst:
 // A tree, and what the search says that it costs.
 internal data Found { tree: Tree, expected_cost: Fraction, worst_case: Int }
 
+internal fn Search.new(trip: Trip, max_states: Size) -> Search {
+  claim result.is_for(trip)
+
+  junctions = Junctions.of(trip)
+  closures = junctions.risks.map(number => trip.roads[number].closure)
+
+  var scale = Nat.from_u64(1)
+  for closure in closures { scale = scale.mul(nat(closure.out_of)) }
+
+  Search { junctions, closures, penalty: trip.penalty, scale, max_states }
+}
+
+spec fn Search.imitation(self, trip: Trip) -> Imitation {
+  Imitation { trip, junctions: @junctions, game: @game() }
+}
+
+internal spec fn Search.is_for(self, trip: Trip) -> Bool { @imitation(trip).is_valid() }
+
+fn Search.start(self) -> State {
+  State { at: @junctions.start, known: List.filled(@closures.size, Status.unseen) }
+}
+
 // Returns the tree with the lowest expected cost, and of those, one with the lowest worst case.
-internal fn best_tree(trip: Trip, max_states: Size) -> Found fails TooManyStates {
+internal fn Search.best_tree(edit self, trip: Trip) -> Found fails TooManyStates {
+  proved require @is_for(trip)
+
   // No tree is better than those costs. It's left to the caller to check that this one meets them.
   claim if succeeds {
     every other: Tree {
@@ -74,27 +98,19 @@ internal fn best_tree(trip: Trip, max_states: Size) -> Found fails TooManyStates
     }
   }
 
-  junctions = Junctions.of(trip)
-  closures = junctions.risks.map(number => trip.roads[number].closure)
-  start = State { at: junctions.start, known: List.filled(closures.size, Status.unseen) }
+  start = @start()
+  value = @value_of(start)
+  expected_cost = reduced(value.expected, @scale)
 
-  var scale = Nat.from_u64(1)
-  for closure in closures { scale = scale.mul(nat(closure.out_of)) }
-
-  var search = Search { junctions, closures, penalty: trip.penalty, scale, max_states }
-  value = search.value_of(start)
-  expected_cost = reduced(value.expected, search.scale)
-
-  spec imitation = Imitation { trip, junctions: search.junctions, game: search.game() }
   prove every other: Tree {
     if is_well_formed(trip, other, trip.start, []) {
       is_lower_bound(expected_cost.ratio(), value.worst, trip, other)
     }
   } by {
-    no_tree_is_better(imitation, value.price(), start.known, expected_cost.ratio(), other)
+    no_tree_is_better(@imitation(trip), value.price(), start.known, expected_cost.ratio(), other)
   }
 
-  Found { tree: search.tree_from(start), expected_cost, worst_case: value.worst }
+  Found { tree: @tree_from(start), expected_cost, worst_case: value.worst }
 }
 
 // allow(may-not-terminate): every second call at the latest has seen one more road.
