@@ -37,6 +37,15 @@ UnknownPlace is Shown {
   fn text(self) -> Text { "no road begins or ends at {trips.shown_name(@name)}" }
 }
 
+// Every plan for the trip can cost more than the ceiling.
+pub data CeilingTooLow { ceiling: Int, lowest_worst_case: Int }
+
+CeilingTooLow is Shown {
+  fn text(self) -> Text {
+    "no plan is within the ceiling of {@ceiling}, since the lowest worst case is {@lowest_worst_case}"
+  }
+}
+
 // Returns the plan with the lowest expected cost, and of those, one with the lowest worst case.
 //
 // Each uncertain road can triple the search's time and memory. If the trip comes from someone else,
@@ -56,7 +65,31 @@ pub fn plan(take trip: Trip, max_states: Size = system.no_limit) -> Plan
 
   require_places(trip)
   var search = Search(trip, max_states)
-  found = search.best_tree(trip)
+  found = search.best_tree(trip, none)
+  checked(trip, found)
+}
+
+// Of the plans that never cost more than the ceiling, returns the one with the lowest expected
+// cost, and of those, one with the lowest worst case. If `plan` gives such a plan, this gives the
+// same.
+//
+// `max_states` covers the whole call. A state counts again each time that it's tried with less of
+// the ceiling left than its best plan needs.
+pub fn plan_within(take trip: Trip, ceiling: Int, max_states: Size = system.no_limit) -> Plan
+    fails UnknownPlace | CeilingTooLow | TooManyStates {
+  require_places(trip)
+  var search = Search(trip, max_states)
+  lowest_worst_case = checked(trip, search.safest_tree()).worst_case
+  if ceiling < lowest_worst_case { fail CeilingTooLow { ceiling, lowest_worst_case } }
+
+  best_within(edit search, trip, ceiling)
+}
+
+fn best_within(edit search: Search, take trip: Trip, ceiling: Int) -> Plan fails TooManyStates {
+  proved require search.is_for(trip)
+
+  found = search.best_tree(trip, ceiling)
+  if found.worst_case > ceiling { panic("the search went over the ceiling") }
   checked(trip, found)
 }
 

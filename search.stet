@@ -4,6 +4,10 @@
 // look at, they either give up, or drive by known roads to the destination or to another junction
 // where there's something to see. Each step learns something or leads to one that does, so the
 // search ends. It skips a choice that would lose even if every unseen road were open.
+//
+// Under a ceiling, the best choice also depends on the *budget*, which is what's left of the
+// ceiling. A budget of none has no limit. The traveler only goes where they could still finish
+// within it if every unseen road were closed.
 
 import big { Nat }
 import ./days { Status, is_lower_bound }
@@ -35,6 +39,10 @@ type Value { expected: Nat, worst: Int }
 type Choice = give_up | finish | look(Size) | drive_to(Size)
 type Decision { choice: Choice, value: Value }
 
+// The best decision within a budget. It's also the best within any smaller one that it fits, so the
+// search never has to count through budgets.
+type Compromise { budget: Int, decision: Decision }
+
 // A junction to drive to. It costs `cost` to get there, and at least `floor` to finish that way.
 type Stop { at: Size, cost: Int, floor: Int }
 
@@ -44,6 +52,8 @@ internal type Search {
   penalty: Int,
   scale: Nat,
   decisions: Map<State, Decision> = Map(),
+  // For the budgets that a state's own decision doesn't fit, with the largest first.
+  compromises: Map<State, List<Compromise>> = Map(),
   state_count: Size = 0,
   max_states: Size,
 }
@@ -85,8 +95,18 @@ fn Search.start(self) -> State {
   State { at: @junctions.start, known: List.filled(@closures.size, Status.unseen) }
 }
 
-// Returns the tree with the lowest expected cost, and of those, one with the lowest worst case.
-internal fn Search.best_tree(edit self, trip: Trip) -> Found fails TooManyStates {
+// Returns a tree with the lowest worst case. Every unseen road may be closed, so no look can lower
+// that, and this needs no states.
+internal fn Search.safest_tree(self) -> Found {
+  start = @start()
+  cost = @sure_costs(start.known)[start.at]
+  tree = if cost < @penalty { @finish_from(start) } else { Tree { then: :give_up } }
+  Found { tree, expected_cost: Fraction.of(cost), worst_case: cost }
+}
+
+// Of the trees within the ceiling, returns the one with the lowest expected cost, and of those, one
+// with the lowest worst case. The safest tree has to be within it.
+internal fn Search.best_tree(edit self, trip: Trip, ceiling: Int?) -> Found fails TooManyStates {
   proved require @is_for(trip)
 
   // No tree is better than those costs. It's left to the caller to check that this one meets them.
@@ -99,7 +119,7 @@ internal fn Search.best_tree(edit self, trip: Trip) -> Found fails TooManyStates
   }
 
   start = @start()
-  value = @value_of(start)
+  value = @value_within(start, ceiling)
   expected_cost = reduced(value.expected, @scale)
 
   prove every other: Tree {
@@ -110,7 +130,7 @@ internal fn Search.best_tree(edit self, trip: Trip) -> Found fails TooManyStates
     no_tree_is_better(@imitation(trip), value.price(), start.known, expected_cost.ratio(), other)
   }
 
-  Found { tree: @tree_from(start), expected_cost, worst_case: value.worst }
+  Found { tree: @tree_from(start, ceiling), expected_cost, worst_case: value.worst }
 }
 
 // allow(may-not-terminate): every second call at the latest has seen one more road.
@@ -120,14 +140,47 @@ fn Search.value_of(edit self, state: State) -> Value {
 
   if @decisions.get(state) is some(decision) { return decision.value }
 
-  if @state_count == @max_states { fail TooManyStates { max_states: @max_states } }
-  @state_count += 1
-  decision = @decide(state)
+  @count_states(1)
+  decision = @decide(state, none)
   @decisions[state] = decision
   decision.value
 }
 
-fn Search.decide(edit self, state: State) -> Decision {
+// allow(may-not-terminate): as for `value_of`.
+fn Search.value_within(edit self, state: State, budget: Int?) -> Value {
+  proved require state.known.size == @closures.size
+
+  unlimited = @value_of(state)
+  limit = budget else return unlimited
+  if unlimited.worst <= limit { return unlimited }
+  if @compromise(state, limit) is some(decision) and decision.value.worst <= limit {
+    return decision.value
+  }
+
+  @count_states(1)
+  decision = @decide(state, limit)
+  edit list = @compromises.get_or_insert(state, [])
+  list.insert(list.partition_point(other => other.budget >= limit), Compromise {
+    budget: limit,
+    decision,
+  })
+
+  decision.value
+}
+
+// Returns what was decided for the nearest budget that's at least this one.
+fn Search.compromise(self, state: State, budget: Int) -> read Decision? {
+  list = try @compromises.get(state)
+  list.get(list.partition_point(other => other.budget >= budget) - 1)?.decision
+}
+
+fn Search.count_states(edit self, count: Size) fails TooManyStates {
+  if count > @max_states - @state_count { fail TooManyStates { max_states: @max_states } }
+  @state_count += count
+}
+
+// The budget has to cover the state's sure cost.
+fn Search.decide(edit self, state: State, budget: Int?) -> Decision {
   proved require state.known.size == @closures.size
   claim if succeeds {
     @game().is_unbeatable(result.value.price(), state.at, state.known)
@@ -148,11 +201,16 @@ fn Search.decide(edit self, state: State) -> Decision {
   }
 
   if @next_look(state, floors) is some(risk) {
-    return Decision { choice: :look(risk), value: @value_of_look(state, risk) }
+    return Decision { choice: :look(risk), value: @value_of_look(state, risk, budget) }
   }
 
   ways_to_stops = @ways_to_stops(state)
-  stops = @stops(ways_to_stops, state.known, floors)
+  var stops = @stops(ways_to_stops, state.known, floors)
+  if budget is some(limit) {
+    sure_costs = @sure_costs(state.known)
+    stops.retain(stop => stop.cost + sure_costs[stop.at] <= limit)
+  }
+
   spec sure = best.value.price()
   for done, stop in stops {
     invariant @game() == game and best.value.price().is_at_most(sure)
@@ -170,7 +228,7 @@ fn Search.decide(edit self, state: State) -> Decision {
       break
     }
 
-    rest = @value_of(State { at: stop.at, known: copy state.known })
+    rest = @value_within(State { at: stop.at, known: copy state.known }, after(budget, stop.cost))
     value = @certain(stop.cost).add(rest)
     if value.is_better_than(best.value) { best = Decision { choice: :drive_to(stop.at), value } }
   }
@@ -186,12 +244,12 @@ fn Search.decide(edit self, state: State) -> Decision {
   best
 }
 
-fn Search.value_of_look(edit self, state: State, risk: Size) -> Value {
+fn Search.value_of_look(edit self, state: State, risk: Size, budget: Int?) -> Value {
   proved require state.known.size == @closures.size, state.known.get(risk) == :unseen
   claim if succeeds { @game().is_unbeatable(result.price(), state.at, state.known) }
 
-  if_open = @value_of(state.having_seen(risk, :open))
-  if_closed = @value_of(state.having_seen(risk, :closed))
+  if_open = @value_within(state.having_seen(risk, :open), budget)
+  if_closed = @value_within(state.having_seen(risk, :closed), budget)
 
   // Neither side's cost depends on this road's chance, so its part of the scale still divides both.
   Chance { times, out_of } = @closures[risk]
@@ -217,6 +275,15 @@ fn Search.floors(self, known: [Status]) -> List<Int> {
   claim @game().are_floors(result, known)
 
   ways = @junctions.ways(destination, :to_origin, link => status_of(link, known) != :closed)
+  ways.map(way => min(way?.cost else @penalty, @penalty))
+}
+
+// Returns the lowest worst case from each junction, which is what the rest of the trip would cost
+// if every unseen road were closed.
+fn Search.sure_costs(self, known: [Status]) -> List<Int> {
+  proved require known.size == @closures.size
+
+  ways = @junctions.ways(destination, :to_origin, link => status_of(link, known) == :open)
   ways.map(way => min(way?.cost else @penalty, @penalty))
 }
 
@@ -290,22 +357,23 @@ fn Search.is_unseen(self, link: Size, known: [Status]) -> Bool {
 }
 
 // Writes out the decisions that follow from a state that has been searched.
-// allow(may-not-terminate): it retraces calls of `value_of` that have returned.
-fn Search.tree_from(self, state: State) -> Tree {
+// allow(may-not-terminate): it retraces calls of `value_within` that have returned.
+fn Search.tree_from(self, state: State, budget: Int?) -> Tree {
   proved require state.known.size == @closures.size
 
-  decision = @decisions.get(state) else panic("a state that's chosen has been searched")
-  match decision.choice {
+  match @choice_at(state, budget) {
     :give_up => Tree { then: :give_up }
-    :finish => Tree { route: @junctions.route_to(destination, @open_ways(state)), then: :arrive }
+    :finish => @finish_from(state)
     :drive_to(to) => {
-      var rest = @tree_from(State { at: to, known: copy state.known })
-      rest.route = @junctions.route_to(to, @ways_to_stops(state)) + rest.route
+      ways = @ways_to_stops(state)
+      way = ways[to] else panic("a junction that's driven to has a way")
+      var rest = @tree_from(State { at: to, known: copy state.known }, after(budget, way.cost))
+      rest.route = @junctions.route_to(to, ways) + rest.route
       rest
     }
     :look(risk) => {
-      if_open = @tree_from(state.having_seen(risk, :open))
-      if_closed = @tree_from(state.having_seen(risk, :closed))
+      if_open = @tree_from(state.having_seen(risk, :open), budget)
+      if_closed = @tree_from(state.having_seen(risk, :closed), budget)
 
       // A look that changes nothing is left out.
       if if_open == if_closed { return if_open }
@@ -313,6 +381,24 @@ fn Search.tree_from(self, state: State) -> Tree {
     }
   }
 }
+
+fn Search.choice_at(self, state: State, budget: Int?) -> Choice {
+  unlimited = @decisions.get(state) else panic("a state that's chosen has been searched")
+  if budget is some(limit) and unlimited.value.worst > limit {
+    @compromise(state, limit)?.choice else panic("a budget that's reached has been searched")
+  } else {
+    unlimited.choice
+  }
+}
+
+fn Search.finish_from(self, state: State) -> Tree {
+  proved require state.known.size == @closures.size
+
+  Tree { route: @junctions.route_to(destination, @open_ways(state)), then: :arrive }
+}
+
+// What's left of a budget once this much has been paid.
+fn after(budget: Int?, paid: Int) -> Int? { budget.map(limit => limit - paid) }
 
 fn Search.certain(self, cost: Int) -> Value {
   Value { expected: @scale.mul(nat(cost)), worst: cost }
