@@ -53,7 +53,7 @@ fn outlook(outlooks: Map<Text, Outlook>, place: Str) -> Outlook {
   outlooks.get(place) else panic("every place has an outlook")
 }
 
-fn directions(road: Road) -> List<(Text, Text)> {
+pub fn directions(road: Road) -> List<(Text, Text)> {
   if road.is_one_way {
     [(road.from, road.to)]
   } else {
@@ -61,7 +61,7 @@ fn directions(road: Road) -> List<(Text, Text)> {
   }
 }
 
-fn scale_of(trip: Trip, is_closed: [Bool?]) -> Int {
+pub fn scale_of(trip: Trip, is_closed: [Bool?]) -> Int {
   var scale = 1
   for number, road in trip.roads {
     if is_closed[number] is none { scale *= road.closure.out_of }
@@ -70,21 +70,30 @@ fn scale_of(trip: Trip, is_closed: [Bool?]) -> Int {
   scale
 }
 
-fn known_at_first(road: Road) -> Bool? {
+pub fn known_at_first(road: Road) -> Bool? {
   if road.closure.times == 0 { return false }
   if road.closure.times == road.closure.out_of { return true }
   none
 }
 
-fn expect_best(trip: Trip) {
+// Returns none if the trip has an unknown place.
+pub fn places_of(trip: Trip) -> List<Text>? {
   places = Set.of(trip.roads.flat_map(road => [road.from, road.to]))
   if trip.start != trip.destination
       and not (places.has(trip.start) and places.has(trip.destination)) {
+    return none
+  }
+
+  places.keys()
+}
+
+fn expect_best(trip: Trip) {
+  places = places_of(trip) else {
     expect detours.plan(trip) fails UnknownPlace { .. }
     return
   }
 
-  var model = Model { trip, places: places.keys(), solved: Map() }
+  var model = Model { trip, places, solved: Map() }
   known = trip.roads.map(known_at_first)
   (expected, worst) = outlook(model.solve(known), trip.start)
 
@@ -96,7 +105,7 @@ fn expect_best(trip: Trip) {
 
 // Costs alone don't show these two rules: no look has two sides that are the same, and nobody gives
 // up while a way that's known to be open costs no more than the penalty.
-fn expect_ties_settled(trip: Trip, tree: Tree, start: Str, is_open: [Bool]) {
+pub fn expect_ties_settled(trip: Trip, tree: Tree, start: Str, is_open: [Bool]) {
   var here = start
   for number in tree.route {
     here = trip.roads[number].leads_from(here) else panic("a plan's roads join up")
@@ -140,8 +149,10 @@ type SmallRoad { from: Place, to: Place, cost: u32, thirds: Thirds, is_one_way: 
 type SmallMap = List<SmallRoad> where it.size <= 6
 
 // This reaches the odd maps: empty ones, loops, twin roads, and free or very dear ones.
-test "any small map gets the best plan" (map: SmallMap, start: Place, end: Place, penalty: u32) {
-  roads = map.map(road => Road {
+pub type SmallTrip { map: SmallMap, start: Place, end: Place, penalty: u32 }
+
+pub fn SmallTrip.trip(self) -> Trip {
+  roads = @map.map(road => Road {
     from: "{road.from}",
     to: "{road.to}",
     cost: road.cost,
@@ -149,8 +160,10 @@ test "any small map gets the best plan" (map: SmallMap, start: Place, end: Place
     is_one_way: road.is_one_way,
   })
 
-  expect_best(Trip { roads, start: "{start}", destination: "{end}", penalty })
+  Trip { roads, start: "{@start}", destination: "{@end}", penalty: @penalty }
 }
+
+test "any small map gets the best plan" (small: SmallTrip) { expect_best(small.trip()) }
 
 // With the highest `dearest`, two roads in a row often cost more than a u32.
 test "maps with several gambles get the best plan" {
