@@ -85,6 +85,28 @@ pub fn plan_within(take trip: Trip, ceiling: Int, max_states: Size = system.no_l
   best_within(edit search, trip, ceiling)
 }
 
+// Returns the plans that some ceiling makes the best, from the lowest worst case to the plan with
+// no ceiling. Each has a higher worst case and a lower expected cost than the one before.
+//
+// `max_states` covers the whole call. States count as they do in `plan_within`, and so does each
+// branch of every plan but the last, since the plans can be far larger than the search.
+pub fn trade_offs(trip: Trip, max_states: Size = system.no_limit) -> List<Plan>
+    fails UnknownPlace | TooManyStates {
+  require_places(trip)
+  var search = Search(trip, max_states)
+  lowest_worst_case = checked(trip, search.safest_tree()).worst_case
+
+  var plans: List<Plan> = [checked(trip, search.best_tree(trip, none))]
+  while plans[plans.size - 1].worst_case > lowest_worst_case {
+    safer = best_within(edit search, trip, plans[plans.size - 1].worst_case - 1)
+    search.count_states(safer.branches.size)
+    plans.push(safer)
+  }
+
+  plans.reverse()
+  plans
+}
+
 fn best_within(edit search: Search, take trip: Trip, ceiling: Int) -> Plan fails TooManyStates {
   proved require search.is_for(trip)
 

@@ -174,7 +174,7 @@ fn Search.compromise(self, state: State, budget: Int) -> read Decision? {
   list.get(list.partition_point(other => other.budget >= budget) - 1)?.decision
 }
 
-fn Search.count_states(edit self, count: Size) fails TooManyStates {
+internal fn Search.count_states(edit self, count: Size) fails TooManyStates {
   if count > @max_states - @state_count { fail TooManyStates { max_states: @max_states } }
   @state_count += count
 }

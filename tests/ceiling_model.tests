@@ -1,8 +1,8 @@
-// Compares plans under a ceiling with a slow model that's written from the rules. The model lists
+// Compares ceilings and trade-offs with a slow model that's written from the rules. The model lists
 // the prices of every plan that no other beats. It moves one road at a time, may skip any look, and
 // knows nothing of junctions, bounds or budgets.
 
-import detours { CeilingTooLow, Chance, Fraction, Plan, Trip }
+import detours { CeilingTooLow, Chance, Fraction, Plan, Trip, UnknownPlace }
 import ./model { SmallTrip, directions, expect_ties_settled, known_at_first, places_of, scale_of }
 import ./trips { every_day, random_trip }
 
@@ -93,7 +93,8 @@ fn expect_priced(plan: Plan, prices: (Int, Fraction)) {
 // The answer can only change at a worst case, so this tries each end of every range between two.
 fn expect_best(trip: Trip) {
   places = places_of(trip) else {
-    expect detours.plan_within(trip, -1) fails detours.UnknownPlace { .. }
+    expect detours.plan_within(trip, -1) fails UnknownPlace { .. }
+    expect detours.trade_offs(trip) fails UnknownPlace { .. }
     return
   }
 
@@ -103,7 +104,11 @@ fn expect_best(trip: Trip) {
     and refusal == CeilingTooLow { ceiling: lowest - 1, lowest_worst_case: lowest }
 
   unlimited = detours.plan(trip)
+  trade_offs = detours.trade_offs(trip)
+  expect trade_offs.size == unbeaten.size and trade_offs.last()?.tree == unlimited.tree
+
   for at, prices in unbeaten {
+    expect_priced(trade_offs[at], prices)
     highest = unbeaten.get(at + 1).map(next => next.0 - 1) else Int.max_value()
     for ceiling in [prices.0, highest] {
       plan = detours.plan_within(trip, ceiling)
@@ -113,19 +118,26 @@ fn expect_best(trip: Trip) {
   }
 }
 
-test "any small map gets the best plan under each ceiling" (small: SmallTrip) {
+test "any small map gets its trade-offs, and the best plan under each ceiling" (small: SmallTrip) {
   expect_best(small.trip())
 }
 
-test "maps with several gambles get the best plan under each ceiling" {
+test "maps with several gambles get their trade-offs, and the best plan under each ceiling" {
   set_time_limit(120s)
   dearest = each(3, 50, 1_400_000_000)
   for seed in 0..150 { expect_best(random_trip(seed, dearest)) }
 }
 
-test "any map of eight places gets the best plan under each ceiling" (seed: u32) {
+test "any map of eight places gets its trade-offs, and the best plan under each ceiling" (
+  seed: u32,
+) {
   set_time_limit(120s)
   expect_best(random_trip(seed, 20, 7))
+}
+
+test "those maps do have several trade-offs" {
+  sizes = List.filled_by(150, seed => detours.trade_offs(random_trip(seed, 50)).size)
+  expect sizes.count(size => size >= 3) >= 15
 }
 
 test "no combination of closures costs more than the ceiling" {
