@@ -1,13 +1,16 @@
-// Times the planner on one made-up map. The arguments are a shape and how many roads are uncertain.
+// Times the planner on one made-up map. The arguments are a shape, how many roads are uncertain,
+// and optionally a ceiling or the word trade-offs.
 //
-//     grid     a town of 250,000 places, with uncertain shortcuts along the way
-//     passes   a row of passes, any one of which will do
-//     stages   a line of stages, each with an uncertain shortcut, so the tree doubles at each
-//     tangle   a few places, with only uncertain roads between them
-//     bridges  a river with uncertain bridges, and then one more uncertain road
-//     farms    one pass, and uncertain dead ends at the start, none of which matters
+//     grid      a town of 250,000 places, with uncertain shortcuts along the way
+//     passes    a row of passes, any one of which will do
+//     stages    a line of stages, each with an uncertain shortcut, so the tree doubles at each
+//     tangle    a few places, with only uncertain roads between them
+//     bridges   a river with uncertain bridges, and then one more uncertain road
+//     farms     one pass, and uncertain dead ends at the start, none of which matters
+//     banks     a river with uncertain bridges, and a road between any two places on a bank
+//     doubling  stages with a gate to try, each twice as long as the last, so trade-offs abound
 
-import detours { Chance, Road, Trip }
+import detours { Chance, Plan, Road, Trip }
 import random
 
 fn grid(count: Int, edit rng: random.Rng) -> Trip {
@@ -88,6 +91,39 @@ fn farms(count: Int, edit rng: random.Rng) -> Trip {
   Trip { roads, start: "start", destination: "end", penalty: 10_000 }
 }
 
+fn banks(count: Int, edit rng: random.Rng) -> Trip {
+  var roads = List<Road>()
+  for at in 0..count {
+    for other in 0..at {
+      roads.push(sure("near {other}", "near {at}", 1000 + rng.below(3000)))
+      roads.push(sure("far {other}", "far {at}", 1000 + rng.below(3000)))
+    }
+
+    // The first two places on the far bank have a road to the end, in place of a bridge.
+    roads.push(
+      if at < 2 {
+        uncertain("far {at}", "end", 100, edit rng)
+      } else {
+        uncertain("near {at}", "far {at}", 10_000 + rng.below(30_000), edit rng)
+      }
+    )
+  }
+
+  roads.push(sure("near 0", "end", 1_000_000))
+  Trip { roads, start: "near 0", destination: "end", penalty: 10_000_000 }
+}
+
+fn doubling(count: Int) -> Trip {
+  var roads = List<Road>()
+  for at in 0..count {
+    roads.push(sure("{at}", "{at + 1}", 50 << at))
+    roads.push(sure("{at}", "gate {at}", 10 << at))
+    roads.push(Road { ..sure("gate {at}", "{at + 1}", 10 << at), closure: Chance.percent(25) })
+  }
+
+  Trip { roads, start: "0", destination: "{count}", penalty: 1_000_000 }
+}
+
 fn sure(from: Str, to: Str, cost: Int) -> Road { Road { from, to, cost: u32(cost) } }
 
 fn uncertain(from: Str, to: Str, cost: Int, edit rng: random.Rng) -> Road {
@@ -95,12 +131,15 @@ fn uncertain(from: Str, to: Str, cost: Int, edit rng: random.Rng) -> Road {
 }
 
 fn usage() -> u8 {
-  Log.line("usage: bench grid|passes|stages|tangle|bridges|farms COUNT")
+  Log.line(
+    "usage: bench grid|passes|stages|tangle|bridges|farms|banks|doubling COUNT [CEILING|trade-offs]"
+  )
   2
 }
 
 fn main() -> u8 {
-  [shape, number] = Env.args() else return usage()
+  args = Env.args()
+  [shape, number, ..] = args else return usage()
   count = number.to_int() else return usage()
   if count < 1 { return usage() }
 
@@ -112,13 +151,24 @@ fn main() -> u8 {
     "tangle" => tangle(count, edit rng)
     "bridges" => bridges(count, edit rng)
     "farms" => farms(count, edit rng)
+    "banks" => banks(count, edit rng)
+    "doubling" => doubling(count)
     else => return usage()
   }
 
   began = Clock.monotonic()
-  plan = detours.plan(trip)
+  plans: List<Plan> = match args[2..] {
+    [] => [detours.plan(trip)]
+    ["trade-offs"] => detours.trade_offs(trip)
+    [ceiling] => [detours.plan_within(trip, ceiling.to_int() else return usage())]
+    else => return usage()
+  }
+
   Log.line("planned in {Clock.monotonic() - began}")
-  expected = plan.expected_cost.to_float().to_fixed(6)
-  Console.print("expected {expected}, worst {plan.worst_case}, {plan.branches.size} branches")
+  for plan in plans {
+    expected = plan.expected_cost.to_float().to_fixed(6)
+    Console.print("expected {expected}, worst {plan.worst_case}, {plan.branches.size} branches")
+  }
+
   0
 }

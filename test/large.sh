@@ -18,3 +18,21 @@ check() {
 check grid 8 "expected 25949.077000, worst 31448, 6 branches"
 check passes 20 "expected 75.059901, worst 10392, 32 branches"
 check stages 16 "expected 647.050000, worst 1161, 65536 branches"
+
+# The other two requests. The owner gave the answers for doubling 8. The others are the search's own,
+# so they show that it ends and passes its checks on large maps.
+check_request() {
+  "$work/bench" "$1" "$2" "$3" > "$work/plans"
+  answer="$(($(wc -l < "$work/plans"))) from $(head -n 1 "$work/plans" | cut -d , -f 1,2)"
+  if [ "$answer" != "$4" ]; then
+    echo "$1 $2 $3 gave '$answer', and not '$4'" >&2
+    exit 1
+  fi
+}
+
+check_request doubling 8 15000 "1 from expected 8630.253906, worst 15000"
+check_request banks 10 1068356 "1 from expected 202284.040867, worst 1068356"
+check_request doubling 8 trade-offs "175 from expected 12750.000000, worst 12750"
+check_request doubling 10 trade-offs "726 from expected 51150.000000, worst 51150"
+check_request banks 8 trade-offs "60 from expected 1000000.000000, worst 1000000"
+check_request grid 12 trade-offs "10 from expected 30355.000000, worst 30355"

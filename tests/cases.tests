@@ -1,4 +1,4 @@
-// Maps whose best plans have been worked out by hand, for the tests of ceilings and trade-offs.
+// The maps of the owner's cases, which the tests of ceilings and trade-offs share.
 
 import detours { Chance, Plan, Road, Trip }
 
