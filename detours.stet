@@ -6,6 +6,7 @@ import system
 import ./check
 import ./fraction
 import ./plan as plans
+import ./rules { cost_of }
 import ./search as searches { Found, Search }
 import ./tree
 import ./trip as trips
@@ -77,9 +78,28 @@ pub fn plan(take trip: Trip, max_states: Size = system.no_limit) -> Plan
 // the ceiling left than its best plan needs.
 pub fn plan_within(take trip: Trip, ceiling: Int, max_states: Size = system.no_limit) -> Plan
     fails UnknownPlace | CeilingTooLow | TooManyStates {
+  claim (fails UnknownPlace) == has_unknown_place(trip)
+  claim if succeeds {
+    identical(result.trip, old trip) and is_best_within(result, ceiling)
+  }
+
+  // Whichever roads are closed, the traveler pays no more than the ceiling.
+  claim if succeeds {
+    every closed: SpecSet<Int> { cost_of(result.trip, result.tree, closed) <= ceiling }
+  }
+
+  // The ceiling is refused just when no plan is within it, whatever `max_states` is.
+  claim (fails CeilingTooLow)
+    == (not has_unknown_place(trip) and is_below_every_plan(trip, ceiling))
+  claim if fails CeilingTooLow(refusal) {
+    refusal.ceiling == ceiling
+      and is_below_every_plan(trip, refusal.lowest_worst_case - 1)
+      and not is_below_every_plan(trip, refusal.lowest_worst_case)
+  }
+
   require_places(trip)
   var search = Search(trip, max_states)
-  lowest_worst_case = checked(trip, search.safest_tree()).worst_case
+  lowest_worst_case = checked(trip, search.safest_tree(trip)).worst_case
   if ceiling < lowest_worst_case { fail CeilingTooLow { ceiling, lowest_worst_case } }
 
   best_within(edit search, trip, ceiling)
@@ -94,7 +114,7 @@ pub fn trade_offs(trip: Trip, max_states: Size = system.no_limit) -> List<Plan>
     fails UnknownPlace | TooManyStates {
   require_places(trip)
   var search = Search(trip, max_states)
-  lowest_worst_case = checked(trip, search.safest_tree()).worst_case
+  lowest_worst_case = checked(trip, search.safest_tree(trip)).worst_case
 
   var plans: List<Plan> = [checked(trip, search.best_tree(trip, none))]
   while plans[plans.size - 1].worst_case > lowest_worst_case {
@@ -109,6 +129,10 @@ pub fn trade_offs(trip: Trip, max_states: Size = system.no_limit) -> List<Plan>
 
 fn best_within(edit search: Search, take trip: Trip, ceiling: Int) -> Plan fails TooManyStates {
   proved require search.is_for(trip)
+  claim search.is_for(trip)
+  claim if succeeds {
+    identical(result.trip, old trip) and is_best_within(result, ceiling)
+  }
 
   found = search.best_tree(trip, ceiling)
   if found.worst_case > ceiling { panic("the search went over the ceiling") }
@@ -127,6 +151,22 @@ fn checked(take trip: Trip, take found: Found) -> Plan {
   }
 
   plan
+}
+
+// The plan is within the ceiling, and no other plan for its trip that's within it is better.
+spec fn is_best_within(plan: Plan, ceiling: Int) -> Bool {
+  plan.worst_case <= ceiling and every other: Plan {
+    if identical(other.trip, plan.trip) and other.worst_case <= ceiling {
+      plan.is_no_worse_than(other)
+    }
+  }
+}
+
+// No plan for the trip is within the ceiling.
+spec fn is_below_every_plan(trip: Trip, ceiling: Int) -> Bool {
+  every other: Plan {
+    if identical(other.trip, trip) { ceiling < other.worst_case }
+  }
 }
 
 spec fn has_unknown_place(trip: Trip) -> Bool {

@@ -9,8 +9,8 @@ import ./fraction { Ratio, same_value }
 import ./junctions { Junctions, Link, destination }
 import ./legs { Leg, covers_legs, leg_end }
 import ./rules {
-  dearest_cost, end_of, far_end, is_in_doubt, is_sure, is_well_formed, route_cost, seen_closed,
-  seen_open,
+  dearest_cost, end_of, far_end, fits, is_in_doubt, is_sure, is_well_formed, route_cost,
+  seen_closed, seen_open,
 }
 import ./strategy { Game, Price, Strategy, link_status, with_status }
 import ./tree { Sighting, Tree }
@@ -382,6 +382,7 @@ internal proof fn no_tree_is_better(
   imitation: Imitation,
   price: Price,
   known: [Status],
+  ceiling: Int?,
   expected: Ratio,
   tree: Tree,
 ) {
@@ -389,9 +390,9 @@ internal proof fn no_tree_is_better(
   spec game = imitation.game
 
   require imitation.is_valid(), known == game.closures.map(_ => Status.unseen)
-  require game.is_unbeatable(price, imitation.junctions.start, known)
+  require game.is_unbeatable(price, imitation.junctions.start, known, ceiling)
   require same_value(expected, Ratio { top: price.expected, bottom: game.scale })
-  require is_well_formed(trip, tree, trip.start, [])
+  require is_well_formed(trip, tree, trip.start, []), fits(dearest_cost(trip, tree), ceiling)
 
   claim is_lower_bound(expected, price.worst, trip, tree)
 
@@ -399,4 +400,29 @@ internal proof fn no_tree_is_better(
   tree_is_imitated(imitation, tree, trip.start, 0, trip.start, leg, known, [])
   prove game.costs_at_least(imitation.of(tree, 0, trip.start, leg, known), known, price)
   prove is_lower_bound(Ratio { top: price.expected, bottom: game.scale }, price.worst, trip, tree)
+}
+
+// If a tree were within the ceiling, its imitation would be too.
+internal proof fn no_tree_is_within(
+  imitation: Imitation,
+  known: [Status],
+  ceiling: Int,
+  tree: Tree,
+) {
+  spec trip = imitation.trip
+
+  require imitation.is_valid(), known == imitation.game.closures.map(_ => Status.unseen)
+  require imitation.game.is_over_budget(imitation.junctions.start, known, ceiling)
+  require is_well_formed(trip, tree, trip.start, [])
+
+  claim dearest_cost(trip, tree) > ceiling
+
+  leg = Leg { start: trip.start, route: [] }
+  tree_is_imitated(imitation, tree, trip.start, 0, trip.start, leg, known, [])
+  prove not imitation.game.affords(
+    imitation.of(tree, 0, trip.start, leg, known),
+    imitation.junctions.start,
+    known,
+    ceiling,
+  )
 }

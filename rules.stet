@@ -125,6 +125,11 @@ internal spec fn dearest_cost(trip: Trip, tree: Tree) -> Int {
   }
 }
 
+// A limit of none allows any cost.
+internal spec fn fits(cost: Int, limit: Int?) -> Bool {
+  if limit is some(most) { cost <= most }
+}
+
 internal spec fn ending_of(tree: Tree, closed: SpecSet<Int>) -> Ending {
   match tree.then {
     :arrive => :arrived

@@ -12,11 +12,12 @@
 import big { Nat }
 import ./days { Status, is_lower_bound }
 import ./fraction { Fraction, divide_exactly, reduced }
-import ./imitation { Imitation, no_tree_is_better }
+import ./imitation { Imitation, no_tree_is_better, no_tree_is_within }
 import ./junctions { Junctions, Link, Way, destination, is_within }
-import ./rules { is_well_formed }
+import ./rules { dearest_cost, fits, is_well_formed }
 import ./strategy {
-  Game, Price, best_move_is_unbeatable, floor_is_unbeatable, looking_is_unbeatable,
+  Game, Price, best_move_is_unbeatable, floor_is_unbeatable, left_of, looking_is_unbeatable,
+  sure_cost_is_needed, tighter_is_unbeatable,
 }
 import ./tree { Look, Tree }
 import ./trip { Chance, Trip }
@@ -61,7 +62,12 @@ internal type Search {
 
   // No strategy is better than a value that has been worked out.
   claim every state, decision in @decisions {
-    @game().is_unbeatable(decision.value.price(), state.at, state.known)
+    @game().is_unbeatable(decision.value.price(), state.at, state.known, none)
+  }
+  claim every state, list in @compromises {
+    every kept in list {
+      @game().is_unbeatable(kept.decision.value.price(), state.at, state.known, kept.budget)
+    }
   }
 
 spec fn Search.game(self) -> Game {
@@ -97,9 +103,26 @@ fn Search.start(self) -> State {
 
 // Returns a tree with the lowest worst case. Every unseen road may be closed, so no look can lower
 // that, and this needs no states.
-internal fn Search.safest_tree(self) -> Found {
+internal fn Search.safest_tree(self, trip: Trip) -> Found {
+  proved require @is_for(trip)
+  claim every other: Tree {
+    if is_well_formed(trip, other, trip.start, []) {
+      result.worst_case <= dearest_cost(trip, other)
+    }
+  }
+
   start = @start()
-  cost = @sure_costs(start.known)[start.at]
+  sure_costs = @sure_costs(start.known)
+  cost = sure_costs[start.at]
+
+  proof sure_cost_is_needed(@game(), start.at, start.known, cost - 1, sure_costs)
+  prove every other: Tree {
+    if is_well_formed(trip, other, trip.start, []) { cost <= dearest_cost(trip, other) }
+  } by {
+    no_tree_is_within(@imitation(trip), start.known, cost - 1, other)
+  }
+
+  // This tree is only priced, so it doesn't matter which way a tie with the penalty goes.
   tree = if cost < @penalty { @finish_from(start) } else { Tree { then: :give_up } }
   Found { tree, expected_cost: Fraction.of(cost), worst_case: cost }
 }
@@ -112,7 +135,7 @@ internal fn Search.best_tree(edit self, trip: Trip, ceiling: Int?) -> Found fail
   // No tree is better than those costs. It's left to the caller to check that this one meets them.
   claim if succeeds {
     every other: Tree {
-      if is_well_formed(trip, other, trip.start, []) {
+      if is_well_formed(trip, other, trip.start, []) and fits(dearest_cost(trip, other), ceiling) {
         is_lower_bound(result.expected_cost.ratio(), result.worst_case, trip, other)
       }
     }
@@ -123,11 +146,18 @@ internal fn Search.best_tree(edit self, trip: Trip, ceiling: Int?) -> Found fail
   expected_cost = reduced(value.expected, @scale)
 
   prove every other: Tree {
-    if is_well_formed(trip, other, trip.start, []) {
+    if is_well_formed(trip, other, trip.start, []) and fits(dearest_cost(trip, other), ceiling) {
       is_lower_bound(expected_cost.ratio(), value.worst, trip, other)
     }
   } by {
-    no_tree_is_better(@imitation(trip), value.price(), start.known, expected_cost.ratio(), other)
+    no_tree_is_better(
+      @imitation(trip),
+      value.price(),
+      start.known,
+      ceiling,
+      expected_cost.ratio(),
+      other,
+    )
   }
 
   Found { tree: @tree_from(start, ceiling), expected_cost, worst_case: value.worst }
@@ -136,7 +166,9 @@ internal fn Search.best_tree(edit self, trip: Trip, ceiling: Int?) -> Found fail
 // allow(may-not-terminate): every second call at the latest has seen one more road.
 fn Search.value_of(edit self, state: State) -> Value {
   proved require state.known.size == @closures.size
-  claim if succeeds { @game().is_unbeatable(result.price(), state.at, state.known) }
+  claim if succeeds {
+    @game().is_unbeatable(result.price(), state.at, state.known, none)
+  }
 
   if @decisions.get(state) is some(decision) { return decision.value }
 
@@ -149,29 +181,35 @@ fn Search.value_of(edit self, state: State) -> Value {
 // allow(may-not-terminate): as for `value_of`.
 fn Search.value_within(edit self, state: State, budget: Int?) -> Value {
   proved require state.known.size == @closures.size
+  claim if succeeds {
+    @game().is_unbeatable(result.price(), state.at, state.known, budget)
+  }
 
   unlimited = @value_of(state)
   limit = budget else return unlimited
-  if unlimited.worst <= limit { return unlimited }
-  if @compromise(state, limit) is some(decision) and decision.value.worst <= limit {
-    return decision.value
+  if unlimited.worst <= limit {
+    proof tighter_is_unbeatable(@game(), unlimited.price(), state.at, state.known, limit, none)
+    return unlimited
+  }
+
+  if @compromise(state, limit) is some(kept) and kept.decision.value.worst <= limit {
+    value = kept.decision.value
+    proof tighter_is_unbeatable(@game(), value.price(), state.at, state.known, limit, kept.budget)
+    return value
   }
 
   @count_states(1)
   decision = @decide(state, limit)
   edit list = @compromises.get_or_insert(state, [])
-  list.insert(list.partition_point(other => other.budget >= limit), Compromise {
-    budget: limit,
-    decision,
-  })
-
+  at = list.partition_point(kept => kept.budget >= limit)
+  list.insert(at, Compromise { budget: limit, decision })
   decision.value
 }
 
-// Returns what was decided for the nearest budget that's at least this one.
-fn Search.compromise(self, state: State, budget: Int) -> read Decision? {
+// Returns the compromise for the nearest budget that's at least this one.
+fn Search.compromise(self, state: State, budget: Int) -> read Compromise? {
   list = try @compromises.get(state)
-  list.get(list.partition_point(other => other.budget >= budget) - 1)?.decision
+  list.get(list.partition_point(kept => kept.budget >= budget) - 1)
 }
 
 internal fn Search.count_states(edit self, count: Size) fails TooManyStates {
@@ -183,7 +221,7 @@ internal fn Search.count_states(edit self, count: Size) fails TooManyStates {
 fn Search.decide(edit self, state: State, budget: Int?) -> Decision {
   proved require state.known.size == @closures.size
   claim if succeeds {
-    @game().is_unbeatable(result.value.price(), state.at, state.known)
+    @game().is_unbeatable(result.value.price(), state.at, state.known, budget)
   }
 
   spec game = @game()
@@ -196,7 +234,7 @@ fn Search.decide(edit self, state: State, budget: Int?) -> Decision {
   // If the best that could happen is already certain, there's nothing to gain by looking.
   floors = @floors(state.known)
   if best.value.worst <= floors[state.at] {
-    proof floor_is_unbeatable(game, state.at, state.known, floors)
+    proof floor_is_unbeatable(game, state.at, state.known, budget, floors)
     return best
   }
 
@@ -205,24 +243,29 @@ fn Search.decide(edit self, state: State, budget: Int?) -> Decision {
   }
 
   ways_to_stops = @ways_to_stops(state)
-  var stops = @stops(ways_to_stops, state.known, floors)
-  if budget is some(limit) {
-    sure_costs = @sure_costs(state.known)
-    stops.retain(stop => stop.cost + sure_costs[stop.at] <= limit)
-  }
-
+  stops = @stops(ways_to_stops, state.known, budget, floors)
   spec sure = best.value.price()
   for done, stop in stops {
     invariant @game() == game and best.value.price().is_at_most(sure)
     invariant every earlier in stops[..done] {
-      game.is_unbeatable(game.less(best.value.price(), earlier.cost), earlier.at, state.known)
+      game.is_unbeatable(
+        game.less(best.value.price(), earlier.cost),
+        earlier.at,
+        state.known,
+        left_of(budget, earlier.cost),
+      )
     }
 
     if not @certain(stop.floor).is_better_than(best.value) {
       prove every later in stops[done..] {
-        game.is_unbeatable(game.less(best.value.price(), later.cost), later.at, state.known)
+        game.is_unbeatable(
+          game.less(best.value.price(), later.cost),
+          later.at,
+          state.known,
+          left_of(budget, later.cost),
+        )
       } by {
-        floor_is_unbeatable(game, later.at, state.known, floors)
+        floor_is_unbeatable(game, later.at, state.known, left_of(budget, later.cost), floors)
       }
 
       break
@@ -238,6 +281,7 @@ fn Search.decide(edit self, state: State, budget: Int?) -> Decision {
     state.at,
     best.value.price(),
     state.known,
+    budget,
     open_ways,
     ways_to_stops,
   )
@@ -246,7 +290,9 @@ fn Search.decide(edit self, state: State, budget: Int?) -> Decision {
 
 fn Search.value_of_look(edit self, state: State, risk: Size, budget: Int?) -> Value {
   proved require state.known.size == @closures.size, state.known.get(risk) == :unseen
-  claim if succeeds { @game().is_unbeatable(result.price(), state.at, state.known) }
+  claim if succeeds {
+    @game().is_unbeatable(result.price(), state.at, state.known, budget)
+  }
 
   if_open = @value_within(state.having_seen(risk, :open), budget)
   if_closed = @value_within(state.having_seen(risk, :closed), budget)
@@ -260,6 +306,7 @@ fn Search.value_of_look(edit self, state: State, risk: Size, budget: Int?) -> Va
     @game(),
     state.at,
     state.known,
+    budget,
     risk,
     value.price(),
     if_open.price(),
@@ -282,6 +329,7 @@ fn Search.floors(self, known: [Status]) -> List<Int> {
 // if every unseen road were closed.
 fn Search.sure_costs(self, known: [Status]) -> List<Int> {
   proved require known.size == @closures.size
+  claim @game().are_sure_costs(result, known) and result.size == @junctions.all.size
 
   ways = @junctions.ways(destination, :to_origin, link => status_of(link, known) == :open)
   ways.map(way => min(way?.cost else @penalty, @penalty))
@@ -319,11 +367,14 @@ fn Search.next_look(self, state: State, floors: [Int]) -> Size? {
   risk
 }
 
-// Returns the junctions that are in reach and have something to see, the most promising first.
-fn Search.stops(self, ways: [Way?], known: [Status], floors: [Int]) -> List<Stop> {
+// Returns the junctions that are in reach and have something to see, the most promising first. It
+// leaves out those from which the trip might not be finished within the budget.
+fn Search.stops(self, ways: [Way?], known: [Status], budget: Int?, floors: [Int]) -> List<Stop> {
+  proved require known.size == @closures.size
   claim every at, found in ways {
     if found is some(way) and @game().is_stop(at, known) {
-      any stop in result { stop.at == at and stop.cost == way.cost }
+      @game().is_over_budget(at, known, left_of(budget, way.cost))
+        or any stop in result { stop.at == at and stop.cost == way.cost }
     }
   }
 
@@ -340,6 +391,19 @@ fn Search.stops(self, ways: [Way?], known: [Status], floors: [Int]) -> List<Stop
     if found is some(way) and @has_unseen(at, known) {
       stops.push(Stop { at, cost: way.cost, floor: way.cost + floors[at] })
     }
+  }
+
+  if budget is some(limit) {
+    sure_costs = @sure_costs(known)
+    prove every stop in stops {
+      if stop.at < sure_costs.size and stop.cost + sure_costs[stop.at] > limit {
+        @game().is_over_budget(stop.at, known, left_of(budget, stop.cost))
+      }
+    } by {
+      sure_cost_is_needed(@game(), stop.at, known, left_of(budget, stop.cost), sure_costs)
+    }
+
+    stops.retain(stop => stop.cost + sure_costs[stop.at] <= limit)
   }
 
   stops.sort_by(stop => stop.floor)
@@ -385,7 +449,8 @@ fn Search.tree_from(self, state: State, budget: Int?) -> Tree {
 fn Search.choice_at(self, state: State, budget: Int?) -> Choice {
   unlimited = @decisions.get(state) else panic("a state that's chosen has been searched")
   if budget is some(limit) and unlimited.value.worst > limit {
-    @compromise(state, limit)?.choice else panic("a budget that's reached has been searched")
+    @compromise(state, limit)?.decision.choice
+      else panic("a budget that's reached has been searched")
   } else {
     unlimited.choice
   }

@@ -3,6 +3,7 @@
 
 import ./days { Status, cases_of, day_count, seeing_shares_days, seeing_splits_days }
 import ./junctions { Link, Way, destination, is_no_shortcut, is_within }
+import ./rules { fits }
 import ./trip { Chance }
 
 // All that a strategy's price depends on. There's a closure for each risk.
@@ -118,19 +119,67 @@ internal spec fn Game.costs_at_least(
   })
 }
 
-// No strategy from here is better than this price.
-internal spec fn Game.is_unbeatable(self, price: Price, at: Int, known: [Status]) -> Bool {
+// What's left of a budget once this much has been paid.
+internal spec fn left_of(budget: Int?, paid: Int) -> Int? { (try budget) - paid }
+
+// The traveler can follow the strategy, and it never costs more than the budget.
+internal spec fn Game.affords(
+  self,
+  strategy: Strategy,
+  at: Int,
+  known: [Status],
+  budget: Int?,
+) -> Bool {
+  @allows(strategy, at, known) and fits(@worst(strategy, known), budget)
+}
+
+// No strategy from here that's within the budget is better than this price.
+internal spec fn Game.is_unbeatable(
+  self,
+  price: Price,
+  at: Int,
+  known: [Status],
+  budget: Int?,
+) -> Bool {
   opaque
   every strategy: Strategy {
-    if @allows(strategy, at, known) { @costs_at_least(strategy, known, price) }
+    if @affords(strategy, at, known, budget) { @costs_at_least(strategy, known, price) }
   }
 }
 
-proof fn lower_is_unbeatable(game: Game, low: Price, high: Price, at: Int, known: [Status]) {
-  about game.is_unbeatable(low, at, known), game.is_unbeatable(high, at, known)
-  claim if game.is_valid() and low.is_at_most(high) and game.is_unbeatable(high, at, known) {
-    game.is_unbeatable(low, at, known)
+// No strategy from here is within the budget.
+internal spec fn Game.is_over_budget(self, at: Int, known: [Status], budget: Int?) -> Bool {
+  opaque
+  every strategy: Strategy { not @affords(strategy, at, known, budget) }
+}
+
+proof fn lower_is_unbeatable(
+  game: Game,
+  low: Price,
+  high: Price,
+  at: Int,
+  known: [Status],
+  budget: Int?,
+) {
+  about game.is_unbeatable(low, at, known, budget), game.is_unbeatable(high, at, known, budget)
+  claim if game.is_valid()
+      and low.is_at_most(high)
+      and game.is_unbeatable(high, at, known, budget) {
+    game.is_unbeatable(low, at, known, budget)
   }
+}
+
+// A smaller budget only rules strategies out.
+internal proof fn tighter_is_unbeatable(
+  game: Game,
+  price: Price,
+  at: Int,
+  known: [Status],
+  tight: Int,
+  loose: Int?,
+) {
+  require fits(tight, loose), game.is_unbeatable(price, at, known, loose)
+  claim game.is_unbeatable(price, at, known, tight)
 }
 
 // A strategy can ignore a risk that has been seen, and then it does just as it would have.
@@ -174,6 +223,7 @@ internal proof fn looking_is_unbeatable(
   game: Game,
   at: Int,
   known: [Status],
+  budget: Int?,
   risk: Int,
   price: Price,
   if_open: Price,
@@ -186,12 +236,13 @@ internal proof fn looking_is_unbeatable(
   spec open = known.with_item_at(risk, :open)
   spec closed = known.with_item_at(risk, :closed)
 
-  require game.is_unbeatable(if_open, at, open), game.is_unbeatable(if_closed, at, closed)
+  require game.is_unbeatable(if_open, at, open, budget)
+  require game.is_unbeatable(if_closed, at, closed, budget)
   require price.expected * closure.out_of
     == if_open.expected * cases_of(closure, :open) + if_closed.expected * cases_of(closure, :closed)
   require price.worst == max(if_open.worst, if_closed.worst)
 
-  claim game.is_unbeatable(price, at, known)
+  claim game.is_unbeatable(price, at, known, budget)
 
   // Weighing the two sides by their chances is the same as adding up their days.
   seeing_shares_days(game.closures, known, risk, :open)
@@ -199,7 +250,7 @@ internal proof fn looking_is_unbeatable(
   prove price.expected * game.days(known)
     == if_open.expected * game.days(open) + if_closed.expected * game.days(closed)
   prove every strategy: Strategy {
-    if game.allows(strategy, at, known) { game.costs_at_least(strategy, known, price) }
+    if game.affords(strategy, at, known, budget) { game.costs_at_least(strategy, known, price) }
   } by {
     seeing_is_free(game, strategy, at, known, risk)
   }
@@ -239,10 +290,16 @@ proof fn costs_its_floor(game: Game, strategy: Strategy, at: Int, known: [Status
 }
 
 // So nothing beats them in any number of steps.
-internal proof fn floor_is_unbeatable(game: Game, at: Int, known: [Status], floors: [Int]) {
+internal proof fn floor_is_unbeatable(
+  game: Game,
+  at: Int,
+  known: [Status],
+  budget: Int?,
+  floors: [Int],
+) {
   require game.is_valid(), known.size == game.closures.size
   require game.are_floors(floors, known), 0 <= at < floors.size
-  claim game.is_unbeatable(game.certain(floors[at]), at, known)
+  claim game.is_unbeatable(game.certain(floors[at]), at, known, budget)
 
   prove every strategy: Strategy {
     if game.allows(strategy, at, known) {
@@ -250,6 +307,58 @@ internal proof fn floor_is_unbeatable(game: Game, at: Int, known: [Status], floo
     }
   } by {
     costs_its_floor(game, strategy, at, known, floors)
+  }
+}
+
+// Nothing beats these costs in one step: by arriving, by giving up, or by a link that's known open.
+internal spec fn Game.are_sure_costs(self, costs: [Int], known: [Status]) -> Bool {
+  costs.size > 0
+    and costs[destination] <= 0
+    and (every cost in costs { cost <= @penalty })
+    and every link in @links {
+      link.from < costs.size
+        and link.to < costs.size
+        and if link_status(link, known) == :open { costs[link.from] <= link.cost + costs[link.to] }
+    }
+}
+
+// Every road that a strategy looks at may turn out to be closed.
+proof fn may_cost_its_sure_cost(
+  game: Game,
+  strategy: Strategy,
+  at: Int,
+  known: [Status],
+  costs: [Int],
+) {
+  require game.are_sure_costs(costs, known), 0 <= at < costs.size, game.allows(strategy, at, known)
+  claim game.worst(strategy, known) >= costs[at]
+
+  if strategy is :drive(link, rest) { may_cost_its_sure_cost(game, rest, link.to, known, costs) }
+  if strategy is :look(link, if_open, if_closed) {
+    status = link_status(link, known)
+    if status == :open { may_cost_its_sure_cost(game, if_open, at, known, costs) }
+    if status == :closed { may_cost_its_sure_cost(game, if_closed, at, known, costs) }
+    if status == :unseen {
+      may_cost_its_sure_cost(game, if_closed, at, with_status(known, link, :closed), costs)
+    }
+  }
+}
+
+// So no smaller budget will do.
+internal proof fn sure_cost_is_needed(
+  game: Game,
+  at: Int,
+  known: [Status],
+  budget: Int?,
+  costs: [Int],
+) {
+  require game.are_sure_costs(costs, known), 0 <= at < costs.size, not fits(costs[at], budget)
+  claim game.is_over_budget(at, known, budget)
+
+  prove every strategy: Strategy {
+    if game.allows(strategy, at, known) { game.worst(strategy, known) >= costs[at] }
+  } by {
+    may_cost_its_sure_cost(game, strategy, at, known, costs)
   }
 }
 
@@ -279,6 +388,7 @@ internal spec fn Game.beats_each_move(
   self,
   price: Price,
   known: [Status],
+  budget: Int?,
   open_ways: [Way?],
   ways_to_stops: [Way?],
 ) -> Bool {
@@ -289,7 +399,8 @@ internal spec fn Game.beats_each_move(
     and (if open_ways[destination] is some(way) { price.is_at_most(@certain(way.cost)) })
     and every at, found in ways_to_stops {
       if found is some(way) and @is_stop(at, known) {
-        @is_unbeatable(@less(price, way.cost), at, known)
+        @is_over_budget(at, known, left_of(budget, way.cost))
+          or @is_unbeatable(@less(price, way.cost), at, known, left_of(budget, way.cost))
       }
     }
 }
@@ -302,12 +413,13 @@ proof fn begins_with_a_move(
   paid: Int,
   price: Price,
   known: [Status],
+  budget: Int?,
   open_ways: [Way?],
   ways_to_stops: [Way?],
 ) {
-  require game.is_valid(), game.beats_each_move(price, known, open_ways, ways_to_stops)
+  require game.is_valid(), game.beats_each_move(price, known, budget, open_ways, ways_to_stops)
   require paid >= 0, is_within(open_ways, at, paid), is_within(ways_to_stops, at, paid)
-  require game.allows(strategy, at, known)
+  require game.affords(strategy, at, known, left_of(budget, paid))
   claim game.costs_at_least(strategy, known, game.less(price, paid))
 
   prove game.days(known) > 0
@@ -322,14 +434,15 @@ proof fn begins_with_a_move(
       paid + link.cost,
       price,
       known,
+      budget,
       open_ways,
       ways_to_stops,
     )
   } else if strategy is :look(link, if_open, if_closed) {
     if link_status(link, known) == :open {
-      begins_with_a_move(game, if_open, at, paid, price, known, open_ways, ways_to_stops)
+      begins_with_a_move(game, if_open, at, paid, price, known, budget, open_ways, ways_to_stops)
     } else {
-      begins_with_a_move(game, if_closed, at, paid, price, known, open_ways, ways_to_stops)
+      begins_with_a_move(game, if_closed, at, paid, price, known, budget, open_ways, ways_to_stops)
     }
   }
 }
@@ -339,16 +452,17 @@ internal proof fn best_move_is_unbeatable(
   at: Int,
   price: Price,
   known: [Status],
+  budget: Int?,
   open_ways: [Way?],
   ways_to_stops: [Way?],
 ) {
-  require game.is_valid(), game.beats_each_move(price, known, open_ways, ways_to_stops)
+  require game.is_valid(), game.beats_each_move(price, known, budget, open_ways, ways_to_stops)
   require is_within(open_ways, at, 0), is_within(ways_to_stops, at, 0)
-  claim game.is_unbeatable(price, at, known)
+  claim game.is_unbeatable(price, at, known, budget)
 
   prove every strategy: Strategy {
-    if game.allows(strategy, at, known) { game.costs_at_least(strategy, known, price) }
+    if game.affords(strategy, at, known, budget) { game.costs_at_least(strategy, known, price) }
   } by {
-    begins_with_a_move(game, strategy, at, 0, price, known, open_ways, ways_to_stops)
+    begins_with_a_move(game, strategy, at, 0, price, known, budget, open_ways, ways_to_stops)
   }
 }
