@@ -4,7 +4,7 @@ pub module
 
 import system
 import ./check
-import ./fraction
+import ./fraction { is_less }
 import ./plan as plans
 import ./rules { cost_of }
 import ./search as searches { Found, Search }
@@ -112,12 +112,47 @@ pub fn plan_within(take trip: Trip, ceiling: Int, max_states: Size = system.no_l
 // branch of every plan but the last, since the plans can be far larger than the search.
 pub fn trade_offs(trip: Trip, max_states: Size = system.no_limit) -> List<Plan>
     fails UnknownPlace | TooManyStates {
+  claim (fails UnknownPlace) == has_unknown_place(trip)
+  claim if succeeds {
+    every plan in result { identical(plan.trip, trip) }
+  }
+
+  claim if succeeds {
+    result.size > 0 and is_below_every_plan(trip, result[0].worst_case - 1)
+  }
+
+  claim if succeeds {
+    every at in 1..result.size { is_traded_for(result[at - 1], result[at]) }
+  }
+
+  // None is missing: under any ceiling, the last one that's within it is as good as any plan.
+  claim if succeeds {
+    every ceiling: Int {
+      every at, plan in result {
+        if plan.worst_case <= ceiling
+            and (at == result.size - 1 or ceiling < result[at + 1].worst_case) {
+          is_best_within(plan, ceiling)
+        }
+      }
+    }
+  }
+
   require_places(trip)
   var search = Search(trip, max_states)
   lowest_worst_case = checked(trip, search.safest_tree(trip)).worst_case
 
   var plans: List<Plan> = [checked(trip, search.best_tree(trip, none))]
   while plans[plans.size - 1].worst_case > lowest_worst_case {
+    invariant search.is_for(trip) and plans.size > 0
+    invariant every plan in plans { identical(plan.trip, trip) }
+    invariant is_best_within(plans[0], Int.max_value())
+    invariant every at in 1..plans.size {
+      is_best_within(plans[at], plans[at - 1].worst_case - 1)
+        and is_traded_for(plans[at], plans[at - 1])
+    }
+
+    invariant is_best_within(plans[plans.size - 1], plans[plans.size - 1].worst_case)
+
     safer = best_within(edit search, trip, plans[plans.size - 1].worst_case - 1)
     search.count_states(safer.branches.size)
     plans.push(safer)
@@ -160,6 +195,12 @@ spec fn is_best_within(plan: Plan, ceiling: Int) -> Bool {
       plan.is_no_worse_than(other)
     }
   }
+}
+
+// The first plan has the lower worst case, and the second has the lower expected cost.
+spec fn is_traded_for(safer: Plan, cheaper: Plan) -> Bool {
+  safer.worst_case < cheaper.worst_case
+    and is_less(cheaper.expected_cost.ratio(), safer.expected_cost.ratio())
 }
 
 // No plan for the trip is within the ceiling.

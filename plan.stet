@@ -10,7 +10,7 @@ import ./fraction {
 import ./rules {
   agrees, are_independent, can_happen, cost_of, dearest_cost, end_of, ending_of, has_a_chance,
   is_chance_of, is_in_doubt, is_safe, is_well_formed, route_cost, route_of, seen_closed, seen_open,
-  times_of, total_chance, weighted_sum,
+  surrender_chance, times_of, total_chance, weighted_sum,
 }
 import ./tree { Branch, Ending, Sighting, Tree }
 import ./trip { Road, Trip, shown_name }
@@ -84,9 +84,24 @@ pub fn Plan.from_tree(take trip: Trip, take tree: Tree) -> Plan fails Flaw {
 
 // Returns how likely it is that a traveler who follows the plan is told to give up.
 pub fn Plan.chance_of_giving_up(self) -> Fraction {
+  claim same_value(result.ratio(), surrender_chance(@branches))
+
   var total = Fraction.of(0)
-  for branch in @branches {
-    if branch.ending == :gave_up { total = total.add(branch.chance) }
+  for at, branch in @branches {
+    invariant same_value(total.ratio(), surrender_chance(@branches[..at]))
+
+    if branch.ending != :gave_up { continue }
+    sum = total.add(branch.chance)
+
+    spec chance = branch.chance.ratio()
+    proof sum_keeps_value(
+      sum.ratio(),
+      total.ratio(),
+      chance,
+      surrender_chance(@branches[..at]),
+      chance,
+    )
+    total = sum
   }
 
   total

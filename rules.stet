@@ -166,6 +166,13 @@ internal spec fn total_chance(branches: [Branch]) -> Ratio {
   ratio_sum(total_chance(branches[..branches.size - 1]), last.chance.ratio())
 }
 
+// The sum of the chances of the branches that give up.
+internal spec fn surrender_chance(branches: [Branch]) -> Ratio {
+  last = branches.last() else return Ratio { top: 0, bottom: 1 }
+  earlier = surrender_chance(branches[..branches.size - 1])
+  if last.ending == :gave_up { ratio_sum(earlier, last.chance.ratio()) } else { earlier }
+}
+
 // The sum of each branch's chance times its cost.
 internal spec fn weighted_sum(branches: [Branch]) -> Ratio {
   last = branches.last() else return Ratio { top: 0, bottom: 1 }
