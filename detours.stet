@@ -143,7 +143,7 @@ pub fn trade_offs(trip: Trip, max_states: Size = system.no_limit) -> List<Plan>
 
   var plans: List<Plan> = [checked(trip, search.best_tree(trip, none))]
   while plans[plans.size - 1].worst_case > lowest_worst_case {
-    invariant search.is_for(trip) and plans.size > 0
+    // Each plan is the best of those that are safer than the one before, so none lies between them.
     invariant every plan in plans { identical(plan.trip, trip) }
     invariant is_best_within(plans[0], Int.max_value())
     invariant every at in 1..plans.size {

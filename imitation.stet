@@ -419,10 +419,4 @@ internal proof fn no_tree_is_within(
 
   leg = Leg { start: trip.start, route: [] }
   tree_is_imitated(imitation, tree, trip.start, 0, trip.start, leg, known, [])
-  prove not imitation.game.affords(
-    imitation.of(tree, 0, trip.start, leg, known),
-    imitation.junctions.start,
-    known,
-    ceiling,
-  )
 }

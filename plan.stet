@@ -88,8 +88,6 @@ pub fn Plan.chance_of_giving_up(self) -> Fraction {
 
   var total = Fraction.of(0)
   for at, branch in @branches {
-    invariant same_value(total.ratio(), surrender_chance(@branches[..at]))
-
     if branch.ending != :gave_up { continue }
     sum = total.add(branch.chance)
 

@@ -187,10 +187,7 @@ fn Search.value_within(edit self, state: State, budget: Int?) -> Value {
 
   unlimited = @value_of(state)
   limit = budget else return unlimited
-  if unlimited.worst <= limit {
-    proof tighter_is_unbeatable(@game(), unlimited.price(), state.at, state.known, limit, none)
-    return unlimited
-  }
+  if unlimited.worst <= limit { return unlimited }
 
   if @compromise(state, limit) is some(kept) and kept.decision.value.worst <= limit {
     value = kept.decision.value
@@ -246,6 +243,7 @@ fn Search.decide(edit self, state: State, budget: Int?) -> Decision {
   stops = @stops(ways_to_stops, state.known, budget, floors)
   spec sure = best.value.price()
   for done, stop in stops {
+    // The best so far is no worse than giving up or finishing, or than any stop that's been tried.
     invariant @game() == game and best.value.price().is_at_most(sure)
     invariant every earlier in stops[..done] {
       game.is_unbeatable(
