@@ -148,3 +148,38 @@ test "no combination of closures costs more than the ceiling" {
     for (closed, _) in every_day(trip) { expect plan.follow(closed).cost <= ceiling }
   }
 }
+
+// A random penalty seldom ties with a way that's found partway through a trip.
+test "ties under a ceiling are settled by the rules, whatever the penalty" {
+  set_time_limit(120s)
+  for seed in 0..200 {
+    for penalty in 0..12 {
+      trip = Trip { ..random_trip(seed, 3), penalty }
+      is_open = trip.roads.map(road => road.closure.times == 0)
+      for plan in detours.trade_offs(trip) {
+        expect_ties_settled(trip, plan.tree, trip.start, is_open)
+      }
+    }
+  }
+}
+
+// These are too large for the model, but each plan is checked against a proved lower bound. A
+// search for the trade-offs reuses its answers for other budgets, and one for a single ceiling
+// starts afresh.
+test "on maps of twelve places, a ceiling gets the last trade-off that's within it" {
+  set_time_limit(120s)
+  dearest = each(3, 1_400_000_000)
+  var count = 0
+  for seed in 0..30 {
+    trip = random_trip(seed, dearest, 11)
+    plans = detours.trade_offs(trip)
+    for at in 1..plans.size {
+      safer = plans[at - 1]
+      plan = detours.plan_within(trip, plans[at].worst_case - 1)
+      expect_priced(plan, (safer.worst_case, safer.expected_cost))
+      count += 1
+    }
+  }
+
+  expect count >= 20
+}
