@@ -2,7 +2,8 @@
 Plans a trip over roads that may turn out to be closed, when the only way to find out is to drive up
 to them. You give it costs, a chance of closure for a few roads, and a penalty for giving up. It
 returns the decision tree with the lowest expected cost, that cost as an exact fraction, and the
-worst case.
+worst case. It can also keep the worst case under a ceiling, and show what each step of safety
+costs.
 
 Add it to your program with `stet add PATH/TO/THIS/FOLDER travel/detours`, and then:
 
@@ -34,6 +35,30 @@ Expected 65/2, at worst 70.
 
 demo/main.stet is a longer example, which `stet run demo/main.stet` builds and runs.
 
+## Keeping the worst case under a ceiling
+The plan above can cost 70. To promise less, ask for the best plan within a ceiling, or for all the
+trade-offs between the worst case and the expected cost:
+
+```stet
+trip = Trip { roads, start: "Home", destination: "Lake", penalty: 1000 }
+Console.print(detours.plan_within(trip, ceiling: 60).outline())
+
+for choice in detours.trade_offs(trip) {
+  Console.print("At worst {choice.worst_case}, expected {choice.expected_cost}.")
+}
+```
+```text
+Drive to Lake by road 2.
+Arrive. (chance 1, cost 50)
+
+At worst 50, expected 50.
+At worst 70, expected 65/2.
+```
+
+The ceiling counts the penalty and every trip that can happen, however unlikely, and a trip may cost
+exactly the ceiling. **A ceiling may be met by giving up sooner,** so look at
+`plan.chance_of_giving_up()` before you promise to arrive.
+
 ## Using it
 Places are names, and a road's number is its index in `roads`. A road is two-way unless it has
 `is_one_way: true`, and its cost is a u32. A chance can be any fraction, as in
@@ -43,13 +68,19 @@ return none if they're out of range. The penalty is paid on top of what has been
 | Call or field | What it gives |
 |-|-|
 | `detours.plan(trip)` | The best plan. It fails with `UnknownPlace` if no road touches the start or the destination, unless they're the same place. |
+| `detours.plan_within(trip, ceiling)` | The best plan that never costs more than the ceiling. If `detours.plan`'s is within it, it's that very tree. It fails with `UnknownPlace` as above, or else with `CeilingTooLow` if no plan is within it. That has the `ceiling`, and the `lowest_worst_case` of any plan. |
+| `detours.trade_offs(trip)` | A list of plans, each with a higher worst case and a lower expected cost than the one before. The first has the lowest worst case of any plan, and the last is `detours.plan`'s. It fails with `UnknownPlace` as above. |
 | `plan.tree` | A `route` of roads to drive, and `then` one of `:arrive`, `:give_up` or `:look(look)`. A look has a `road`, and the trees `if_open` and `if_closed`. |
 | `plan.expected_cost` | A `Fraction`, which has `numerator`, `denominator` and `to_float()`. |
 | `plan.worst_case` | The most that following this plan can cost. |
+| `plan.chance_of_giving_up()` | A `Fraction`, in lowest terms. |
 | `plan.branches` | Each way through the tree, with its `sightings`, `chance`, `cost` and `ending`. |
 | `plan.follow(closed)` | The `route`, `cost` and `ending` if just that set of roads is closed. It fails with `ImpossibleClosure` if one of them can't be. |
 | `plan.outline()` | The tree as text. |
 | `Plan.from_tree(trip, tree)` | A tree of your own, checked and priced. It fails with a `Flaw` if the tree is unsafe, or looks at a road whose state is known. |
+
+The best plan has the lowest expected cost, and then the lowest worst case. Nothing else settles a
+tie, so **a plan may drive a road that costs 0 for no gain.**
 
 ## How large a map can be
 Each uncertain road can triple the search and double the tree. About 10 are comfortable, and beyond
@@ -69,11 +100,32 @@ bench/main.stet:
 Ordinary roads don't add states, but each branch holds its own copy of the last roads that it
 drives. So 32,768 branches that all end with the same 10,000 roads take 2.5 GB.
 
+The other two requests begin by finding the plan with no ceiling, so they're no quicker than it.
+Their time and memory depend on the map's shape, and not on how large the costs or the ceiling are.
+Here the ceiling is one from the middle of the trade-offs:
+
+| Map | Uncertain roads | `plan` | `plan_within` | `trade_offs` | Trade-offs | Their memory |
+|-|-:|-:|-:|-:|-:|-:|
+| A grid of 500,000 roads | 12 | 1.3 s | 1.3 s | 1.7 s | 10 | 550 MB |
+| A row of passes | 40 | 2 ms | 2 ms | 20 ms | 51 | under 15 MB |
+| A river with 9 bridges, and then a pass | 10 | 0.4 s | 0.4 s | 0.4 s | 17 | 32 MB |
+| A river whose banks are webs of roads | 10 | 1.3 s | 3.6 s | 13 s | 109 | 280 MB |
+| Stages that double in length | 8 | 2 ms | 5 ms | 0.1 s | 175 | under 15 MB |
+| The same | 10 | 12 ms | 50 ms | 1 s | 726 | 160 MB |
+| The same | 12 | 43 ms | 0.2 s | 27 s | 2,973 | 2.6 GB |
+
+Each trade-off is a whole plan, with its own tree, branches and copy of the trip.
+
 There's no limit by default. `detours.plan(trip, max_states: 100_000)` fails with `TooManyStates`
 once it has tried that many pairs of a place and what's been seen. That doesn't bound memory by
 itself. Preparing the map grows with the uncertain roads times all the roads, each state with the
 uncertain roads, and the tree with the states times the length of a route. So if trips come from
 strangers, limit both the number of roads and how many are uncertain.
+
+`plan_within` and `trade_offs` take `max_states` too, and it covers the whole call. A state counts
+again each time that it's searched with less of the ceiling left than its best plan needs. In
+`trade_offs`, each branch of every plan but the last also counts as one, so the plans never have
+more branches between them than the limit. `CeilingTooLow` is reported whatever the limit is.
 
 ## What's proved
 These hold for every `Plan`, and for every combination of closures that can happen:
@@ -84,28 +136,39 @@ These hold for every `Plan`, and for every combination of closures that can happ
 - Exactly one branch fits the combination, and it has that trip's cost and ending.
 - A branch's chance is the product of the chances of what it sees, which is never 0. The branches'
   chances add up to 1. The expected cost is exactly the sum of each branch's chance times its cost.
+- The chance of giving up is exactly the sum of the chances of the branches that give up.
 - No trip costs more than the worst case, and some combination whose chance isn't 0 costs just that.
 - `follow` gives that trip's route, cost and ending. The route joins up, has no road that's listed
   as closed or is always closed, and ends at the destination unless the traveler gave up. `follow`
   refuses only a closure that can't happen.
 
-And of the two ways to get a `Plan`, on a map of any size:
+And of the ways to get a `Plan`, on a map of any size:
 - `Plan.from_tree` accepts a tree if and only if its roads join up, it drives only roads that never
   close or were seen open, it looks only at an uncertain road that's in front of the traveler and
   hasn't been seen, and it arrives only at the destination.
 - If `detours.plan` returns a plan, **no other plan for that trip has a lower expected cost**, or
   the same one with a lower worst case. That covers every tree that `Plan.from_tree` accepts.
-- `detours.plan` fails with `UnknownPlace` in just the cases that the table above gives.
+- If `plan_within` returns a plan, **it never costs more than the ceiling**, whichever roads are
+  closed. **No plan within the ceiling has a lower expected cost**, or the same one with a lower
+  worst case.
+- On a map that has both places, `plan_within` fails with `CeilingTooLow` if and only if no plan is
+  within the ceiling. The failure's fields are that ceiling, and the lowest worst case of any plan.
+- If `trade_offs` returns a list, it isn't empty, and each plan in it has a strictly higher worst
+  case and a strictly lower expected cost than the one before. No plan has a lower worst case than
+  the first. **None is missing:** under any ceiling, no plan is better than the last entry that's
+  within it. So no plan at all is better than the last.
+- All three requests fail with `UnknownPlace` in just the cases that the table above gives.
 
 ### Where the proofs stop
 The costs that the search works out are proved to be ones that no tree can beat. Writing out its
-tree isn't proved, so two things are **checked on every call** of `detours.plan`: that the tree is
-safe, by `Plan.from_tree`, and that it has exactly those costs. `plan` would panic sooner than
-return an unsafe plan or a dearer one. The divisions that reduce a fraction or weigh a look are also
-checked as they run.
+tree isn't proved, so these things are **checked on every call**, for each plan: that the tree is
+safe, by `Plan.from_tree`, that it has exactly those costs, and that it's within any ceiling. The
+lowest worst case is checked in the same way, against a tree that has it. A request would panic
+sooner than return an unsafe plan, a dearer one or one that's over its ceiling. The divisions that
+reduce a fraction or weigh a look are also checked as they run.
 
 The proofs are about calls that return. They rely on the claims of Stet's own `big` and `graph`
-packages. `stet prove` lists the search's three filters on links as assumed to return.
+packages. `stet prove` lists the search's four filters on links as assumed to return.
 
 ### Where to find them
 The claims are in detours.stet, plan.stet and journey.stet, and their terms are in rules.stet and
@@ -116,17 +179,22 @@ fraction.stet. The proof that no plan is cheaper goes through these files:
 | days.stet | A plan's expected cost can be worked out from its tree, in whole numbers. |
 | junctions.stet, legs.stet | Shrinking the map to its junctions loses no way that's worth driving. |
 | imitation.stet | So any tree has a strategy between junctions that costs no more. |
-| strategy.stet, search.stet | No such strategy beats the search's answer, though it skips most. |
+| strategy.stet, search.stet | No such strategy that's within the ceiling beats the search's answer, though it skips most. |
 
 ## What's only tested
 - That `detours.plan` ends and doesn't panic, so that its tree passes both checks. It's compared
   with a slow model on generated maps of up to nine places (tests/model.tests), and run on maps of
   fourteen places and on three large ones (test/large.sh).
+- The same of `plan_within` and `trade_offs`, which have a slow model of their own for maps of up to
+  eight places (tests/ceiling_model.tests).
+- That a ceiling which `detours.plan`'s plan is within gives that very tree, and that it's the last
+  trade-off. Only that their prices are the same is proved.
 - That a way which is known to be open is driven if it costs just the penalty, and that a look whose
   sides are the same is left out.
 - The outline, which a test follows as a traveler would (tests/outline.tests).
-- Which `Flaw` an unsafe tree gets, what each failure names, and its text.
+- Which `Flaw` an unsafe tree gets, what each failure but `CeilingTooLow` names, and the text of
+  every failure.
 - That a place's name can't add a line to an outline or a failure's text (tests/names.tests).
-- When `detours.plan` fails with `TooManyStates` (tests/limit.tests), and how much memory it takes
-  to prepare a map (tests/memory.tests).
+- When a request fails with `TooManyStates`, and that larger costs take no more states
+  (tests/limit.tests). How much memory it takes to prepare a map (tests/memory.tests).
 - `to_float`, and that fractions are in lowest terms.
