@@ -182,7 +182,7 @@ fraction.stet. The proof that no plan is cheaper goes through these files:
 | strategy.stet, search.stet | No such strategy that's within the ceiling beats the search's answer, though it skips most. |
 
 ## What's only tested
-- That `detours.plan` ends and doesn't panic, so that its tree passes both checks. It's compared
+- That `detours.plan` ends and doesn't panic, so that its tree passes those checks. It's compared
   with a slow model on generated maps of up to nine places (tests/model.tests), and run on maps of
   fourteen places and on three large ones (test/large.sh).
 - The same of `plan_within` and `trade_offs`, which have a slow model of their own for maps of up to
