@@ -1,7 +1,10 @@
 # Notes
 
 ## Open questions about the spec
-None.
+- What should a new forecast do to a plan that drives the road without looking, because its chance
+  was 0? The ticket says that any plan can be updated. But the old instructions could now send the
+  driver down a closed road, against rule 2, and adding a look would change them and could raise the
+  worst case, against rule 10. So that one update is refused, and the driver needs a new plan.
 
 ## Rules that must always hold
 1. The plan never depends on whether a road is closed until I've stood where I can see it.
@@ -9,11 +12,13 @@ None.
 3. Whichever roads are closed, I end at my destination or am told to give up.
 4. The expected cost is exactly the sum of each branch's cost times its chance.
 5. No trip costs more than the worst case, and the worst case can really happen.
-6. If I gave no ceiling, no other plan has a lower expected cost.
+6. If I asked for a search and gave no ceiling, no other plan has a lower expected cost.
 7. A plan that I asked for under a ceiling never costs me more than the ceiling, whichever roads
    are closed.
-8. No plan within my ceiling has a lower expected cost, and I'm refused only when no plan is within
-   it.
+8. If I asked for a search under a ceiling, no plan within it has a lower expected cost, and I'm
+   refused only when no plan is within it.
+9. A plan that I've updated with a new forecast is priced exactly, by the new chance.
+10. An update never raises the worst case, so a ceiling that I've promised still stands.
 
 ## Other rules
 - A road is seen from any place where it can be entered, so a one-way road only from its entrance.
@@ -26,7 +31,8 @@ None.
   rule for ties, so a plan may drive a road that costs 0 for no gain.
 - If a way that's known to be open costs exactly the penalty, the traveler drives it and doesn't
   give up.
-- A look whose two sides are the same is left out of the tree.
+- A look whose two sides are the same is left out of a search's tree, and of any plan that's
+  updated. A hand-written plan keeps it until then.
 - A destination that has roads but can't be reached gets a plan to give up, and isn't an error.
 - Names of places are compared exactly, so "home" isn't "Home".
 - In an outline or a failure's text, a control character or a direction mark in a name is written as
@@ -44,3 +50,10 @@ None.
 - A limit on states covers a whole request, however many plans it returns.
 - Time and memory don't depend on how large the costs or the ceiling are.
 - Every plan gives its chance of giving up, in lowest terms. The outline doesn't show it.
+- An update gives a new plan, for the same trip with one road's chance changed. It keeps the
+  driver's instructions, so it needn't be the best plan, and it has no limit on states.
+- If the new chance is 0 or 1, each look at that road gives way to the side that's now certain, and
+  the drives around it become one route. A drive up to a gate that's known to be shut stays in.
+- An update doesn't bring back a look that an earlier one took out.
+- An update is refused if the number isn't one of the trip's roads, or if the plan drives that road
+  without looking and the new chance isn't 0. Either failure gives the number.
