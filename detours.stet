@@ -28,6 +28,8 @@ pub type Fraction = fraction.Fraction
 
 pub type Journey = plans.Journey
 pub type ImpossibleClosure = plans.ImpossibleClosure
+pub type UnknownRoad = plans.UnknownRoad
+pub type DrivenWithoutLooking = plans.DrivenWithoutLooking
 pub type TooManyStates = searches.TooManyStates
 
 // No road begins or ends at the trip's start or destination. That's most likely a misspelled name,

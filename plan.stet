@@ -1,6 +1,6 @@
 // A decision tree that has been checked and priced. The claims on Plan are the package's promises.
 
-part journey, outline
+part forecast, journey, outline
 
 import ./check { Flaw, add_costs, branches_of }
 import ./days { chances_add_as_days, costs_add_as_days, per_day, total_cost }
@@ -12,8 +12,8 @@ import ./rules {
   is_chance_of, is_in_doubt, is_safe, is_well_formed, route_cost, route_of, seen_closed, seen_open,
   surrender_chance, times_of, total_chance, weighted_sum,
 }
-import ./tree { Branch, Ending, Sighting, Tree }
-import ./trip { Road, Trip, shown_name }
+import ./tree { Branch, Ending, Look, Sighting, Tree }
+import ./trip { Chance, Road, Trip, shown_name }
 
 pub type Plan {
   pub readonly trip: Trip,

@@ -1,4 +1,4 @@
-// The maps of the owner's cases, which the tests of ceilings and trade-offs share.
+// The maps of the owner's cases, which the tests of ceilings, trade-offs and forecasts share.
 
 import detours { Chance, Plan, Road, Trip }
 
