@@ -1,5 +1,6 @@
 // Times the planner on one made-up map. The arguments are a shape, how many roads are uncertain,
-// and optionally a ceiling or the word trade-offs.
+// and optionally a ceiling, the word trade-offs, or a road's number and its new percent chance of
+// closure.
 //
 //     grid      a town of 250,000 places, with uncertain shortcuts along the way
 //     passes    a row of passes, any one of which will do
@@ -130,10 +131,19 @@ fn uncertain(from: Str, to: Str, cost: Int, edit rng: random.Rng) -> Road {
   Road { ..sure(from, to, cost), closure: Chance.percent(10 + rng.below(60)) }
 }
 
+// Times an update, and a check of the same tree to compare it with.
+fn timed_update(plan: Plan, road: Int, closure: Chance) -> Plan {
+  began = Clock.monotonic()
+  _ = Plan.from_tree(plan.trip, plan.tree)
+  checked = Clock.monotonic()
+  updated = plan.with_forecast(road, closure)
+  Log.line("checked in {checked - began}, updated in {Clock.monotonic() - checked}")
+  updated
+}
+
 fn usage() -> u8 {
-  Log.line(
-    "usage: bench grid|passes|stages|tangle|bridges|farms|banks|doubling COUNT [CEILING|trade-offs]"
-  )
+  shapes = "grid|passes|stages|tangle|bridges|farms|banks|doubling"
+  Log.line("usage: bench {shapes} COUNT [CEILING|trade-offs|ROAD PERCENT]")
   2
 }
 
@@ -161,6 +171,10 @@ fn main() -> u8 {
     [] => [detours.plan(trip)]
     ["trade-offs"] => detours.trade_offs(trip)
     [ceiling] => [detours.plan_within(trip, ceiling.to_int() else return usage())]
+    [road, percent] => {
+      closure = Chance.of(percent.to_int() else return usage(), 100) else return usage()
+      [timed_update(detours.plan(trip), road.to_int() else return usage(), closure)]
+    }
     else => return usage()
   }
 

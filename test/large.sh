@@ -36,3 +36,11 @@ check_request doubling 8 trade-offs "175 from expected 12750.000000, worst 12750
 check_request doubling 10 trade-offs "726 from expected 51150.000000, worst 51150"
 check_request banks 8 trade-offs "60 from expected 1000000.000000, worst 1000000"
 check_request grid 12 trade-offs "10 from expected 30355.000000, worst 30355"
+
+# A new forecast for the last stage's shortcut. The owner allows ten seconds for an update this
+# large, and here that includes the search.
+answer=$(timeout 10 "$work/bench" stages 16 31 0)
+if [ "$answer" != "expected 626.650000, worst 1110, 32768 branches" ]; then
+  echo "updating stages 16 gave '$answer'" >&2
+  exit 1
+fi
