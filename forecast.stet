@@ -25,11 +25,39 @@ pub DrivenWithoutLooking is Shown {
 // A look is left out if the new chance settles it, or if its two sides end up the same.
 pub fn Plan.with_forecast(self, road: Int, closure: Chance) -> Plan
     fails UnknownRoad | DrivenWithoutLooking {
+  claim (fails UnknownRoad) == not (0 <= road < @trip.roads.size)
+  claim if fails UnknownRoad(refusal) { refusal.road == road }
+
+  // The trip has the new chance, so Plan's own claims say that it's priced exactly by that.
+  claim if succeeds {
+    differs_only_in_chances(@trip, result.trip) and every number, now in result.trip.roads {
+      now.closure == if number == road { closure } else { @trip.roads[number].closure }
+    }
+  }
+
+  claim if succeeds { result.worst_case <= @worst_case }
+
+  // On any day that the new forecast allows, the driver does just what they would have done before.
+  claim if succeeds {
+    every closed: SpecSet<Int> {
+      if has_a_chance(result.trip.roads, closed) { is_same_journey(result.tree, @tree, closed) }
+    }
+  }
+
+  claim if succeeds { every_look_matters(result.tree) }
+
+  // Unless the road is now known to be open or shut, a tree whose looks all matter is kept whole.
+  claim if succeeds and 0 < closure.times < closure.out_of and every_look_matters(@tree) {
+    result.tree == @tree
+  }
+
   var trip = @trip
   edit changed = trip.roads.get(road) else fail UnknownRoad { road }
   changed.closure = closure
 
   tree = without_needless_looks(trip, @tree)
+  proof dearest_cost_ignores_chances(@trip, trip, @tree)
+  proof looks_stay_in_doubt(@trip, trip, @tree, @trip.start, [])
   Plan.from_tree(trip, tree) catch flaw {
     if flaw == :may_be_closed(road) { fail DrivenWithoutLooking { road } }
     panic("an update made an unsafe tree: {flaw}")
@@ -38,6 +66,14 @@ pub fn Plan.with_forecast(self, road: Int, closure: Chance) -> Plan
 
 // Leaves out each look that can only go one way on this trip, or whose sides end up the same.
 fn without_needless_looks(trip: Trip, tree: Tree) -> Tree {
+  claim dearest_cost(trip, result) <= dearest_cost(trip, tree)
+  claim every closed: SpecSet<Int> {
+    if has_a_chance(trip.roads, closed) { is_same_journey(result, tree, closed) }
+  }
+
+  claim every_look_matters(result)
+  claim if every_look_matters(tree) and looks_are_in_doubt(trip, tree) { result == tree }
+
   :look(look) = tree.then else return tree
   road = trip.roads[look.road]
   if not road.is_uncertain() {
@@ -54,4 +90,58 @@ fn without_needless_looks(trip: Trip, tree: Tree) -> Tree {
 // Returns a tree that drives `route`, and goes straight on with `rest`.
 fn joined(route: [Int], take rest: Tree) -> Tree {
   Tree { route: route + rest.route, then: take rest.then }
+}
+
+spec fn differs_only_in_chances(before: Trip, after: Trip) -> Bool {
+  after.start == before.start
+    and after.destination == before.destination
+    and after.penalty == before.penalty
+    and after.roads.size == before.roads.size
+    and every number, road in after.roads {
+      road == Road { ..before.roads[number], closure: road.closure }
+    }
+}
+
+spec fn is_same_journey(tree: Tree, other: Tree, closed: SpecSet<Int>) -> Bool {
+  route_of(tree, closed) == route_of(other, closed)
+    and ending_of(tree, closed) == ending_of(other, closed)
+}
+
+// No look has two sides that are the same.
+spec fn every_look_matters(tree: Tree) -> Bool {
+  :look(look) = tree.then else return true
+  look.if_open != look.if_closed
+    and every_look_matters(look.if_open)
+    and every_look_matters(look.if_closed)
+}
+
+spec fn looks_are_in_doubt(trip: Trip, tree: Tree) -> Bool {
+  :look(look) = tree.then else return true
+  is_in_doubt(trip.roads, look.road, [])
+    and looks_are_in_doubt(trip, look.if_open)
+    and looks_are_in_doubt(trip, look.if_closed)
+}
+
+proof fn looks_stay_in_doubt(before: Trip, after: Trip, tree: Tree, start: Str, seen: [Sighting]) {
+  require is_well_formed(before, tree, start, seen)
+  claim if (every number in 0..before.roads.size {
+    if is_in_doubt(before.roads, number, []) { is_in_doubt(after.roads, number, []) }
+  }) {
+    looks_are_in_doubt(after, tree)
+  }
+
+  if tree.then is :look(look) and end_of(before.roads, tree.route, start) is some(here) {
+    looks_stay_in_doubt(before, after, look.if_open, here, seen + [seen_open(look)])
+    looks_stay_in_doubt(before, after, look.if_closed, here, seen + [seen_closed(look)])
+  }
+}
+
+proof fn dearest_cost_ignores_chances(before: Trip, after: Trip, tree: Tree) {
+  require differs_only_in_chances(before, after)
+  claim dearest_cost(after, tree) == dearest_cost(before, tree)
+
+  if tree.then is :look(look) {
+    dearest_cost_ignores_chances(before, after, look.if_open)
+    dearest_cost_ignores_chances(before, after, look.if_closed)
+  }
 }
