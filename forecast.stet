@@ -28,6 +28,14 @@ pub fn Plan.with_forecast(self, road: Int, closure: Chance) -> Plan
   claim (fails UnknownRoad) == not (0 <= road < @trip.roads.size)
   claim if fails UnknownRoad(refusal) { refusal.road == road }
 
+  // It's refused just when the old instructions could now send the driver down a closed road.
+  claim (fails DrivenWithoutLooking)
+    == (0 <= road < @trip.roads.size and any closed: SpecSet<Int> {
+      meets_closure(with_chance(@trip.roads, road, closure), @tree, road, closed)
+    })
+
+  claim if fails DrivenWithoutLooking(refusal) { refusal.road == road }
+
   // The trip has the new chance, so Plan's own claims say that it's priced exactly by that.
   claim if succeeds {
     differs_only_in_chances(@trip, result.trip) and every number, now in result.trip.roads {
@@ -58,6 +66,25 @@ pub fn Plan.with_forecast(self, road: Int, closure: Chance) -> Plan
   tree = without_needless_looks(trip, @tree)
   proof dearest_cost_ignores_chances(@trip, trip, @tree)
   proof looks_stay_in_doubt(@trip, trip, @tree, @trip.start, [])
+  prove trip.roads == with_chance(@trip.roads, road, closure)
+  proof stays_followable(@trip, trip, road, @tree, @trip.start, [], [])
+  proof drive_can_meet_closure(
+    @trip,
+    trip,
+    road,
+    @tree,
+    @trip.start,
+    [],
+    day_with(trip.roads, []).with_key(road),
+  )
+  prove every closed: SpecSet<Int> {
+    if is_safe(trip, tree, trip.start, closed) {
+      every number in route_of(tree, closed) { not closed.has(number) }
+    }
+  } by {
+    avoids_closed_roads(trip, tree, trip.start, closed)
+  }
+
   Plan.from_tree(trip, tree) catch flaw {
     if flaw == :may_be_closed(road) { fail DrivenWithoutLooking { road } }
     panic("an update made an unsafe tree: {flaw}")
@@ -71,6 +98,7 @@ fn without_needless_looks(trip: Trip, tree: Tree) -> Tree {
     if has_a_chance(trip.roads, closed) { is_same_journey(result, tree, closed) }
   }
 
+  claim is_safe_in_place_of(trip, result, tree)
   claim every_look_matters(result)
   claim if every_look_matters(tree) and looks_are_in_doubt(trip, tree) { result == tree }
 
@@ -78,13 +106,21 @@ fn without_needless_looks(trip: Trip, tree: Tree) -> Tree {
   road = trip.roads[look.road]
   if not road.is_uncertain() {
     side = if road.is_always_open() { look.if_open } else { look.if_closed }
-    return joined(tree.route, without_needless_looks(trip, side))
+    rest = without_needless_looks(trip, side)
+    proof look_can_go(trip, tree, rest)
+    return joined(tree.route, rest)
   }
 
   if_open = without_needless_looks(trip, look.if_open)
   if_closed = without_needless_looks(trip, look.if_closed)
-  if if_open == if_closed { return joined(tree.route, if_open) }
-  Tree { route: tree.route, then: :look(Look { road: look.road, if_open, if_closed }) }
+  if if_open == if_closed {
+    proof look_can_go(trip, tree, if_open)
+    return joined(tree.route, if_open)
+  }
+
+  kept = Tree { route: tree.route, then: :look(Look { road: look.road, if_open, if_closed }) }
+  proof look_can_stay(trip, tree, kept)
+  kept
 }
 
 // Returns a tree that drives `route`, and goes straight on with `rest`.
@@ -102,6 +138,16 @@ spec fn differs_only_in_chances(before: Trip, after: Trip) -> Bool {
     }
 }
 
+spec fn with_chance(roads: [Road], number: Int, closure: Chance) -> [Road] {
+  road = roads.get(number) else return roads
+  roads.with_item_at(number, Road { ..road, closure })
+}
+
+// The day can happen, and the tree drives the road on it though it's closed.
+spec fn meets_closure(roads: [Road], tree: Tree, road: Int, closed: SpecSet<Int>) -> Bool {
+  has_a_chance(roads, closed) and closed.has(road) and route_of(tree, closed).has(road)
+}
+
 spec fn is_same_journey(tree: Tree, other: Tree, closed: SpecSet<Int>) -> Bool {
   route_of(tree, closed) == route_of(other, closed)
     and ending_of(tree, closed) == ending_of(other, closed)
@@ -113,35 +159,4 @@ spec fn every_look_matters(tree: Tree) -> Bool {
   look.if_open != look.if_closed
     and every_look_matters(look.if_open)
     and every_look_matters(look.if_closed)
-}
-
-spec fn looks_are_in_doubt(trip: Trip, tree: Tree) -> Bool {
-  :look(look) = tree.then else return true
-  is_in_doubt(trip.roads, look.road, [])
-    and looks_are_in_doubt(trip, look.if_open)
-    and looks_are_in_doubt(trip, look.if_closed)
-}
-
-proof fn looks_stay_in_doubt(before: Trip, after: Trip, tree: Tree, start: Str, seen: [Sighting]) {
-  require is_well_formed(before, tree, start, seen)
-  claim if (every number in 0..before.roads.size {
-    if is_in_doubt(before.roads, number, []) { is_in_doubt(after.roads, number, []) }
-  }) {
-    looks_are_in_doubt(after, tree)
-  }
-
-  if tree.then is :look(look) and end_of(before.roads, tree.route, start) is some(here) {
-    looks_stay_in_doubt(before, after, look.if_open, here, seen + [seen_open(look)])
-    looks_stay_in_doubt(before, after, look.if_closed, here, seen + [seen_closed(look)])
-  }
-}
-
-proof fn dearest_cost_ignores_chances(before: Trip, after: Trip, tree: Tree) {
-  require differs_only_in_chances(before, after)
-  claim dearest_cost(after, tree) == dearest_cost(before, tree)
-
-  if tree.then is :look(look) {
-    dearest_cost_ignores_chances(before, after, look.if_open)
-    dearest_cost_ignores_chances(before, after, look.if_closed)
-  }
 }

@@ -1,6 +1,6 @@
 // A decision tree that has been checked and priced. The claims on Plan are the package's promises.
 
-part forecast, journey, outline
+part forecast, forecast_lemmas, journey, outline
 
 import ./check { Flaw, add_costs, branches_of }
 import ./days { chances_add_as_days, costs_add_as_days, per_day, total_cost }
@@ -8,9 +8,9 @@ import ./fraction {
   Fraction, Ratio, is_less, product_keeps_value, ratio_product, same_value, sum_keeps_value,
 }
 import ./rules {
-  agrees, are_independent, can_happen, cost_of, dearest_cost, end_of, ending_of, has_a_chance,
-  is_chance_of, is_in_doubt, is_safe, is_well_formed, route_cost, route_of, seen_closed, seen_open,
-  surrender_chance, times_of, total_chance, weighted_sum,
+  agrees, are_independent, can_happen, cost_of, dearest_cost, end_of, ending_of, far_end,
+  has_a_chance, is_chance_of, is_in_doubt, is_safe, is_sure, is_well_formed, route_cost, route_of,
+  seen_closed, seen_open, surrender_chance, times_of, total_chance, weighted_sum,
 }
 import ./tree { Branch, Ending, Look, Sighting, Tree }
 import ./trip { Chance, Road, Trip, shown_name }
