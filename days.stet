@@ -55,8 +55,10 @@ internal proof fn seeing_splits_days(closures: [Chance], known: [Status], at: In
     == day_count(closures, known.with_item_at(at, :open))
       + day_count(closures, known.with_item_at(at, :closed))
 
-  // The two shares make up the whole.
+  // The days when it's open are one share.
   seeing_shares_days(closures, known, at, :open)
+
+  // Those when it's closed make up the whole.
   seeing_shares_days(closures, known, at, :closed)
 }
 

@@ -155,9 +155,9 @@ proof fn drive_can_meet_closure(
     }
   }
 
-  if tree.route.has(road) {
-    prove route_of(tree, day).has(road)
-  } else if tree.then is :look(look) and end_of(before.roads, tree.route, start) is some(here) {
+  if not tree.route.has(road)
+      and tree.then is :look(look)
+      and end_of(before.roads, tree.route, start) is some(here) {
     drive_can_meet_closure(
       before,
       after,
@@ -228,12 +228,6 @@ proof fn look_can_go(trip: Trip, tree: Tree, rest: Tree) {
       (open, shut) = (view.seen + [seen_open(look)], view.seen + [seen_closed(look)])
       if is_in_doubt(trip.roads, look.road, []) {
         needs_no_look(trip, rest, here, open, shut, view.seen)
-        prove is_safe_at(trip, rest, look.if_open, Viewpoint { place: here, seen: open })
-        prove is_safe_at(trip, rest, look.if_closed, Viewpoint { place: here, seen: shut })
-      } else if trip.roads[look.road].is_always_open() {
-        prove is_safe_at(trip, rest, look.if_open, Viewpoint { place: here, seen: view.seen })
-      } else {
-        prove is_safe_at(trip, rest, look.if_closed, Viewpoint { place: here, seen: view.seen })
       }
     }
   }
@@ -249,14 +243,4 @@ proof fn look_can_stay(trip: Trip, tree: Tree, new: Tree) {
     and is_safe_in_place_of(trip, kept.if_open, look.if_open)
     and is_safe_in_place_of(trip, kept.if_closed, look.if_closed)
   claim is_safe_in_place_of(trip, new, tree)
-
-  prove every view: Viewpoint { is_safe_at(trip, new, tree, view) } by {
-    if tree.then is :look(look)
-        and new.then is :look(kept)
-        and end_of(trip.roads, tree.route, view.place) is some(here) {
-      (open, shut) = (view.seen + [seen_open(look)], view.seen + [seen_closed(look)])
-      prove is_safe_at(trip, kept.if_open, look.if_open, Viewpoint { place: here, seen: open })
-      prove is_safe_at(trip, kept.if_closed, look.if_closed, Viewpoint { place: here, seen: shut })
-    }
-  }
 }

@@ -208,6 +208,8 @@ proof fn seeing_is_free(game: Game, strategy: Strategy, at: Int, known: [Status]
       // It makes no difference which of two risks is seen first.
       prove with_status(open, link, :open)
         == with_status(known, link, :open).with_item_at(risk, :open)
+
+      // The same goes for the other three ways that they can turn out.
       prove with_status(open, link, :closed)
         == with_status(known, link, :closed).with_item_at(risk, :open)
       prove with_status(closed, link, :open)
