@@ -2,8 +2,8 @@
 Plans a trip over roads that may turn out to be closed, when the only way to find out is to drive up
 to them. You give it costs, a chance of closure for a few roads, and a penalty for giving up. It
 returns the decision tree with the lowest expected cost, that cost as an exact fraction, and the
-worst case. It can also keep the worst case under a ceiling, and show what each step of safety
-costs.
+worst case. It can also keep the worst case under a ceiling, show what each step of safety costs,
+and bring a plan up to date with a new forecast.
 
 Add it to your program with `stet add PATH/TO/THIS/FOLDER travel/detours`, and then:
 
@@ -59,6 +59,33 @@ The ceiling counts the penalty and every trip that can happen, however unlikely,
 exactly the ceiling. **A ceiling may be met by giving up sooner,** so look at
 `plan.chance_of_giving_up()` before you promise to arrive.
 
+## When the forecast changes
+Give any plan a road's number and its new chance of closure. You get a new plan with the same
+instructions, priced for that chance, and there's no search. With the first example's `plan`:
+
+```stet
+doubtful = plan.with_forecast(1, Chance.percent(50))
+Console.print("Expected {doubtful.expected_cost}, at worst {doubtful.worst_case}.")
+Console.print(plan.with_forecast(1, Chance.percent(100)).outline())
+```
+```text
+Expected 45, at worst 70.
+Drive to Gate by road 0.
+Drive to Home by road 0.
+Drive to Lake by road 2.
+Arrive. (chance 1, cost 70)
+```
+
+At a chance of 0 or 1, each look at that road gives way to the side that's now certain. Any look
+whose two sides end up the same is left out too. Nothing else is improved, so **an updated plan
+needn't be the best,** and this one still drives up to the shut gate. Its worst case never rises, so
+a ceiling that you've promised still stands. For news of several roads, call it once for each.
+
+**A road that the plan drives without looking can't be given a chance of closure,** since the plan
+doesn't say what to do if it's closed. That fails with `DrivenWithoutLooking`, and the driver needs
+a new plan. A look that an update took out doesn't come back, so if a report may be withdrawn, keep
+the earlier plan and update that.
+
 ## Using it
 Places are names, and a road's number is its index in `roads`. A road is two-way unless it has
 `is_one_way: true`, and its cost is a u32. A chance can be any fraction, as in
@@ -77,6 +104,7 @@ return none if they're out of range. The penalty is paid on top of what has been
 | `plan.branches` | Each way through the tree, with its `sightings`, `chance`, `cost` and `ending`. |
 | `plan.follow(closed)` | The `route`, `cost` and `ending` if just that set of roads is closed. It fails with `ImpossibleClosure` if one of them can't be. |
 | `plan.outline()` | The tree as text. |
+| `plan.with_forecast(road, closure)` | The plan, brought up to date for that road's new chance. It fails with `UnknownRoad` if the number isn't one of the trip's roads, and with `DrivenWithoutLooking` as above. Both have the `road`. |
 | `Plan.from_tree(trip, tree)` | A tree of your own, checked and priced. It fails with a `Flaw` if the tree is unsafe, or looks at a road whose state is known. |
 
 The best plan has the lowest expected cost, and then the lowest worst case. Nothing else settles a
@@ -114,7 +142,9 @@ Here the ceiling is one from the middle of the trade-offs:
 | The same | 10 | 12 ms | 50 ms | 1 s | 726 | 160 MB |
 | The same | 12 | 43 ms | 0.2 s | 27 s | 2,973 | 2.6 GB |
 
-Each trade-off is a whole plan, with its own tree, branches and copy of the trip.
+Each trade-off is a whole plan, with its own tree, branches and copy of the trip. So is an updated
+plan. An update takes about as long as `Plan.from_tree`: 0.1 s for 65,536 branches, and 2 s for a
+million.
 
 There's no limit by default. `detours.plan(trip, max_states: 100_000)` fails with `TooManyStates`
 once it has tried that many pairs of a place and what's been seen. That doesn't bound memory by
@@ -158,6 +188,15 @@ And of the ways to get a `Plan`, on a map of any size:
   the first. **None is missing:** under any ceiling, no plan is better than the last entry that's
   within it. So no plan at all is better than the last.
 - All three requests fail with `UnknownPlace` in just the cases that the table above gives.
+- If `with_forecast` returns a plan, its trip differs only in that road's chance, which is the new
+  one. So by the list above, **it's priced exactly by the new chance. Its worst case is no higher
+  than before.** For every combination of closures that the new chances allow, the driver takes the
+  same roads as before, to the same ending.
+- An updated plan has no look whose two sides are the same. If the old plan had none, and the new
+  chance is neither 0 nor 1, the tree is unchanged.
+- `with_forecast` fails with `UnknownRoad` if and only if the number isn't a road's. It fails with
+  `DrivenWithoutLooking` if and only if the old tree drives that road while it's closed, for some
+  combination that the new chances allow. Both failures have that number.
 
 ### Where the proofs stop
 The costs that the search works out are proved to be ones that no tree can beat. Writing out its
@@ -171,8 +210,9 @@ The proofs are about calls that return. They rely on the claims of Stet's own `b
 packages. `stet prove` lists the search's four filters on links as assumed to return.
 
 ### Where to find them
-The claims are in detours.stet, plan.stet and journey.stet, and their terms are in rules.stet and
-fraction.stet. The proof that no plan is cheaper goes through these files:
+The claims are in detours.stet, plan.stet, journey.stet and forecast.stet. Their terms are beside
+them, or in rules.stet and fraction.stet. The lemmas about updates are in forecast_lemmas.stet. The
+proof that no plan is cheaper goes through these files:
 
 | File | What it shows |
 |-|-|
@@ -189,11 +229,14 @@ fraction.stet. The proof that no plan is cheaper goes through these files:
   eight places (tests/ceiling_model.tests).
 - That a ceiling which `detours.plan`'s plan is within gives that very tree, and that it's the last
   trade-off. Only that their prices are the same is proved.
-- That a way which is known to be open is driven if it costs just the penalty, and that a look whose
-  sides are the same is left out.
+- That a way which is known to be open is driven if it costs just the penalty, and that a search
+  leaves out a look whose sides are the same.
+- That `with_forecast` ends and doesn't panic, and that it leaves out no looks but the ones
+  described above. It's compared with a slow model, on searched and hand-written plans
+  (tests/forecast_model.tests).
 - The outline, which a test follows as a traveler would (tests/outline.tests).
-- Which `Flaw` an unsafe tree gets, what each failure but `CeilingTooLow` names, and the text of
-  every failure.
+- Which `Flaw` an unsafe tree gets, what `UnknownPlace`, `TooManyStates` and `ImpossibleClosure`
+  name, and the text of every failure.
 - That a place's name can't add a line to an outline or a failure's text (tests/names.tests).
 - When a request fails with `TooManyStates`, and that larger costs take no more states
   (tests/limit.tests). How much memory it takes to prepare a map (tests/memory.tests).
