@@ -158,6 +158,8 @@ again each time that it's searched with less of the ceiling left than its best p
 more branches between them than the limit. `CeilingTooLow` is reported whatever the limit is.
 
 ## What's proved
+The proofs are about what a call gives back. That it ends, doesn't panic and is quick isn't proved.
+
 These hold for every `Plan`, and for every combination of closures that can happen:
 - The traveler looks only at a road that they can enter from where they stand, and nothing else
   about the closures affects what they do.
@@ -172,7 +174,8 @@ These hold for every `Plan`, and for every combination of closures that can happ
   as closed or is always closed, and ends at the destination unless the traveler gave up. `follow`
   refuses only a closure that can't happen.
 
-And of the ways to get a `Plan`, on a map of any size:
+These hold for the calls that make a `Plan`, on a map of any size. A search's promises rest partly
+on a check that runs on every call, as "Where the proofs stop" explains.
 - `Plan.from_tree` accepts a tree if and only if its roads join up, it drives only roads that never
   close or were seen open, it looks only at an uncertain road that's in front of the traveler and
   hasn't been seen, and it arrives only at the destination.
@@ -187,16 +190,17 @@ And of the ways to get a `Plan`, on a map of any size:
   case and a strictly lower expected cost than the one before. No plan has a lower worst case than
   the first. **None is missing:** under any ceiling, no plan is better than the last entry that's
   within it. So no plan at all is better than the last.
-- All three requests fail with `UnknownPlace` in just the cases that the table above gives.
+- `plan`, `plan_within` and `trade_offs` fail with `UnknownPlace` if and only if no road touches the
+  start or the destination, and those are different places.
 - If `with_forecast` returns a plan, its trip differs only in that road's chance, which is the new
   one. So by the list above, **it's priced exactly by the new chance. Its worst case is no higher
   than before.** For every combination of closures that the new chances allow, the driver takes the
   same roads as before, to the same ending.
-- An updated plan has no look whose two sides are the same. If the old plan had none, and the new
-  chance is neither 0 nor 1, the tree is unchanged.
+- An updated plan has no look whose two sides are the same. If the old plan had no such look either,
+  and the new chance is neither 0 nor 1, the tree is unchanged.
 - `with_forecast` fails with `UnknownRoad` if and only if the number isn't a road's. It fails with
-  `DrivenWithoutLooking` if and only if the old tree drives that road while it's closed, for some
-  combination that the new chances allow. Both failures have that number.
+  `DrivenWithoutLooking` if and only if, with the new chance, the old plan could send the driver
+  down that road while it's closed. Both failures have that number.
 
 ### Where the proofs stop
 The costs that the search works out are proved to be ones that no tree can beat. Writing out its
@@ -206,8 +210,9 @@ lowest worst case is checked in the same way, against a tree that has it. A requ
 sooner than return an unsafe plan, a dearer one or one that's over its ceiling. The divisions that
 reduce a fraction or weigh a look are also checked as they run.
 
-The proofs are about calls that return. They rely on the claims of Stet's own `big` and `graph`
-packages. `stet prove` lists the search's four filters on links as assumed to return.
+The proofs rely on the claims of Stet's own `big` and `graph` packages. They also assume that four
+one-line conditions in search.stet, which say whether a road may be used, don't panic. `stet prove`
+lists those under "Assumed".
 
 ### Where to find them
 The claims are in detours.stet, plan.stet, journey.stet and forecast.stet. Their terms are beside
