@@ -1,0 +1,108 @@
+// A side road is on no route from the start to the destination that passes each place once.
+
+import detours { Chance, Plan, Road, Tree, Trip, plan_within, trade_offs }
+import system
+import ../samples { arrive, give_up, look }
+import ./cases { one_gate, prices, road, to_the_lake }
+
+fn town_behind_home() -> Trip {
+  var roads: List<Road> = [
+    road("Home", "Gate", 60_000),
+    road("Gate", "Lake", 20_000, 5, 100),
+    road("Home", "Lake", 200_000),
+    road("Home", "0,0", 10_000),
+  ]
+
+  for x in 0..12 {
+    for y in 0..12 {
+      cost = u32(200 + (137 * x + 59 * y * y) % 400)
+      times = if x < 11 and y == 5 * x % 12 { 3 } else { 0 }
+      roads.push(road("{x},{y}", "{x + 1},{y}", cost, times, 10))
+      roads.push(road("{x},{y}", "{x},{y + 1}", 800 - cost))
+    }
+  }
+
+  to_the_lake(roads, 1_000_000)
+}
+
+fn city_behind_home(pass_count: Int) -> Trip {
+  var roads: List<Road> = [
+    road("Home", "Gate", 10),
+    road("Gate", "Lake", 10, 1, 4),
+    road("Home", "City", 100),
+  ]
+
+  for at in 0..pass_count {
+    roads.push(road("City", "Foot {at}", 10))
+    roads.push(road("Foot {at}", "Top {at}", 10, 1, 2))
+  }
+
+  to_the_lake(roads, 1000)
+}
+
+// The limited request comes first, so that a search which is too large fails and doesn't hang.
+const limits: List<Size> = [100, system.no_limit]
+
+test "a town with one way out costs nothing under a ceiling" {
+  for limit in limits {
+    for ceiling in [300_000, 220_000] {
+      plan = plan_within(town_behind_home(), ceiling, limit)
+      expect plan.tree == arrive([2]) and prices(plan) == "(200000, 200000)"
+    }
+
+    expect trade_offs(town_behind_home(), limit).map(prices)
+      == ["(200000, 200000)", "(320000, 92000)"]
+  }
+}
+
+test "passes that lead nowhere cost nothing" {
+  trip = city_behind_home(each(13, 1000))
+  for limit in limits {
+    plan = detours.plan(trip, limit)
+    expect plan.tree == look([0], 1, arrive([1]), give_up()) and prices(plan) == "(1010, 535/2)"
+
+    safest = plan_within(trip, 1000, limit)
+    expect safest.tree == give_up() and prices(safest) == "(1000, 1000)"
+    expect trade_offs(trip, limit).map(choice => choice.tree) == [safest.tree, plan.tree]
+  }
+}
+
+test "dead ends at the start cost nothing" {
+  var trip = one_gate()
+  for at in 0..22 { trip.roads.push(road("Home", "End {at}", 1, 1, 2)) }
+
+  for limit in limits {
+    plan = detours.plan(trip, limit)
+    expect plan.tree == look([0], 1, arrive([1]), arrive([0, 2])) and prices(plan) == "(70, 65/2)"
+    expect trade_offs(trip, limit).map(prices) == ["(50, 50)", "(70, 65/2)"]
+  }
+}
+
+test "a pass isn't a side road if the trip starts beyond it" {
+  plan = detours.plan(Trip { ..city_behind_home(2), start: "Top 1" })
+  expect plan.tree.route.is_empty() and plan.tree.then is :look(first) and first.road == 6
+  expect prices(plan) == "(1130, 2775/4)"
+}
+
+test "nor is it if a one-way road leads on from it" {
+  var trip = city_behind_home(2)
+  trip.roads.push(Road { ..road("Top 0", "Lake", 10), is_one_way: true })
+
+  plan = detours.plan(trip)
+  expect plan.tree == look([0], 1, arrive([1]), look([0, 2, 3], 4, arrive([4, 7]), give_up()))
+  expect prices(plan) == "(1130, 175)"
+  expect trade_offs(trip).map(prices) == ["(1000, 1000)", "(1010, 535/2)", "(1130, 175)"]
+}
+
+test "a side road can be reported closed, updated, or driven in a hand-written plan" {
+  trip = city_behind_home(2)
+  plan = detours.plan(trip)
+  journey = plan.follow(Set.of([4]))
+  expect journey.route == [0, 1] and journey.cost == 20
+
+  updated = plan.with_forecast(4, Chance.percent(100))
+  expect updated.tree == plan.tree and prices(updated) == prices(plan)
+
+  by_hand = look([2, 3], 4, Tree { route: [4], then: :give_up }, give_up())
+  expect prices(Plan.from_tree(trip, by_hand)) == "(1120, 1115)"
+}
