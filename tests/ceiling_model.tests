@@ -4,7 +4,7 @@
 
 import detours { CeilingTooLow, Chance, Fraction, Plan, Trip, UnknownPlace }
 import ./model { SmallTrip, directions, expect_ties_settled, known_at_first, places_of, scale_of }
-import ./trips { every_day, random_trip }
+import ./trips { every_day, rambling_trip, random_trip }
 
 // A worst case, and an expected cost that's multiplied by the `out_of` of each unseen road.
 type Prices = (Int, Int)
@@ -133,6 +133,12 @@ test "any map of eight places gets its trade-offs, and the best plan under each 
 ) {
   set_time_limit(120s)
   expect_best(random_trip(seed, 20, 7))
+}
+
+test "maps with side roads get their trade-offs, and the best plan under each ceiling" {
+  set_time_limit(120s)
+  dearest = each(3, 50)
+  for seed in 0..150 { expect_best(rambling_trip(seed, dearest)) }
 }
 
 test "those maps do have several trade-offs" {

@@ -51,11 +51,11 @@ fn states_needed(request: fn(Size) -> List<Plan> fails TooManyStates) -> Size {
   }
 }
 
-fn states_for_plan(trip: Trip) -> Size {
+pub fn states_for_plan(trip: Trip) -> Size {
   states_needed(limit => [detours.plan(trip, limit) catch detours.UnknownPlace(e) { panic("{e}") }])
 }
 
-fn states_within(trip: Trip, ceiling: Int) -> Size {
+pub fn states_within(trip: Trip, ceiling: Int) -> Size {
   states_needed(limit => [
     detours.plan_within(trip, ceiling, limit) catch e {
       match e {
@@ -66,7 +66,7 @@ fn states_within(trip: Trip, ceiling: Int) -> Size {
   ])
 }
 
-fn states_for_trade_offs(trip: Trip) -> Size {
+pub fn states_for_trade_offs(trip: Trip) -> Size {
   states_needed(limit => detours.trade_offs(trip, limit) catch detours.UnknownPlace(e) {
     panic("{e}")
   })

@@ -3,6 +3,7 @@
 import detours { Chance, Road, Trip }
 import random
 import tasks
+import ./cases { one_gate }
 
 // Returns the trip's worst case. The test fails if planning it takes more memory than this.
 fn worst_case_within(trip: Trip, memory: Int) -> Int {
@@ -46,4 +47,20 @@ test "memory grows no faster than the uncertain roads times all the roads" (seed
   trip = Trip { roads, start: "0", destination: "{length}", penalty: 5000 }
   memory = (1 << 20) + 100 * farm_count * roads.size
   expect worst_case_within(trip, memory) == length
+}
+
+// The region's roads join any of its places, and its only way out is through Home.
+test "side roads take memory in step with their number, however many are uncertain" (seed: u32) {
+  set_time_limit(120s)
+  var rng = random.new(seed), trip = one_gate()
+  (place_count, uncertain_percent) = (1 + rng.below(1000), rng.below(101))
+  trip.roads.push(Road { from: "Home", to: "0", cost: 1 })
+  for _ in 0..rng.below(3000) {
+    (from, to) = ("{rng.below(place_count)}", "{rng.below(place_count)}")
+    closure = Chance.percent(if rng.below(100) < uncertain_percent { 50 } else { 0 })
+    trip.roads.push(Road { from, to, cost: 1, closure })
+  }
+
+  limits = tasks.Limits { memory: (1 << 20) + 1000 * trip.roads.size }
+  expect tasks.isolated(limits, () => detours.trade_offs(trip, max_states: 100).size) == 2
 }

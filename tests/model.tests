@@ -2,7 +2,7 @@
 // time, may skip any look, and knows nothing of junctions or bounds.
 
 import detours { Chance, Fraction, Road, Tree, Trip, UnknownPlace }
-import ./trips { every_day, random_trip }
+import ./trips { every_day, rambling_trip, random_trip }
 
 // `expected` is multiplied by the `out_of` of each road that hasn't been seen. As a pair, the two
 // compare as plans do.
@@ -175,6 +175,12 @@ test "maps with several gambles get the best plan" {
 test "any map of nine places gets the best plan" (seed: u32) {
   set_time_limit(120s)
   expect_best(random_trip(seed, 20, 8))
+}
+
+test "maps with side roads get the best plan" {
+  set_time_limit(120s)
+  dearest = each(3, 50)
+  for seed in 0..200 { expect_best(rambling_trip(seed, dearest)) }
 }
 
 // These are too large for the model. But `plan` panics unless its tree is safe and meets a proved

@@ -4,6 +4,8 @@ import detours { Chance, Plan, Road, Tree, Trip, plan_within, trade_offs }
 import system
 import ../samples { arrive, give_up, look }
 import ./cases { one_gate, prices, road, to_the_lake }
+import ./limit { states_for_plan, states_for_trade_offs, states_within }
+import ./trips { rambling_trip }
 
 fn town_behind_home() -> Trip {
   var roads: List<Road> = [
@@ -105,4 +107,55 @@ test "a side road can be reported closed, updated, or driven in a hand-written p
 
   by_hand = look([2, 3], 4, Tree { route: [4], then: :give_up }, give_up())
   expect prices(Plan.from_tree(trip, by_hand)) == "(1120, 1115)"
+}
+
+// Adds the roads of each route that begins with `route` and passes no place twice, as if all roads
+// were open and two-way. `places` has those that it has passed.
+fn add_through_roads(trip: Trip, places: [Text], route: [Int], edit found: Set<Int>) {
+  here = places[places.size - 1]
+  if here == trip.destination {
+    found.extend(route)
+    return
+  }
+
+  for number, next in trip.roads {
+    two_way = Road { ..next, is_one_way: false }
+    beyond: Text = two_way.leads_from(here) else continue
+    if places.has(beyond) { continue }
+    add_through_roads(trip, places + [beyond], route + [number], edit found)
+  }
+}
+
+// The same trip, with each side road shut for good. They stay so that its places are still known.
+fn without_side_roads(take trip: Trip) -> Trip {
+  var through = Set<Int>()
+  add_through_roads(trip, [trip.start], [], edit through)
+  for number in 0..trip.roads.size {
+    if not through.has(number) { trip.roads[number].closure = Chance.percent(100) }
+  }
+
+  trip
+}
+
+fn expect_side_roads_are_free(trip: Trip) {
+  bare = without_side_roads(trip)
+  expect states_for_plan(trip) == states_for_plan(bare)
+  expect states_for_trade_offs(trip) == states_for_trade_offs(bare)
+
+  plans = trade_offs(bare)
+  expect trade_offs(trip).map(prices) == plans.map(prices)
+  for plan in plans {
+    expect states_within(trip, plan.worst_case) == states_within(bare, plan.worst_case)
+  }
+}
+
+test "side roads change no request's prices or states" {
+  set_time_limit(120s)
+  dearest = each(3, 50)
+  for seed in 0..500 { expect_side_roads_are_free(rambling_trip(seed, dearest)) }
+}
+
+test "nor do they on any other such map" (seed: u32) {
+  set_time_limit(120s)
+  expect_side_roads_are_free(rambling_trip(seed, 20))
 }

@@ -26,6 +26,29 @@ pub fn random_trip(seed: Int, dearest: Int, last: Int = 6) -> Trip {
   Trip { roads, start: "0", destination: "{last}", penalty: rng.below(2 * last * dearest) }
 }
 
+// A small random trip, with more roads among its places and some new ones. They make dead ends,
+// loops, islands and other ways through. One trip in four starts and ends anywhere.
+pub fn rambling_trip(seed: Int, dearest: Int) -> Trip {
+  var trip = random_trip(seed, dearest, 4), rng = random.new(u64(seed) + 1)
+  for added in 0..rng.below(8) {
+    trip.roads.push(Road {
+      from: "{rng.below(6 + added)}",
+      to: "{3 + rng.below(4 + added)}",
+      cost: u32(rng.below(3)),
+      closure: Chance { times: [0, 0, 1, 1, 2, 3][rng.below(6)], out_of: 3 },
+      is_one_way: rng.below(5) == 0,
+    })
+  }
+
+  rng.shuffle(edit trip.roads)
+  if rng.below(4) == 0 {
+    trip.start = trip.roads[0].from
+    trip.destination = trip.roads[1].to
+  }
+
+  trip
+}
+
 // Returns each combination of closures that can happen, with its chance.
 pub fn every_day(trip: Trip) -> List<(Set<Int>, Fraction)> {
   var days: List<(Set<Int>, Fraction)> = [(Set(), Fraction.of(1))]
