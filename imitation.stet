@@ -1,12 +1,13 @@
 // Shows that any tree over a trip's roads can be imitated by a strategy over its junctions, which
 // costs no more. So a price that no strategy beats is one that no tree beats.
 
+import ./atlas { destination }
 import ./days {
   Status, days_with, is_lower_bound, look_splits_days, seeing_shares_days, sighting_shares_days,
   status_seen, total_cost,
 }
 import ./fraction { Ratio, same_value }
-import ./junctions { Junctions, Link, destination }
+import ./junctions { Junctions, Link }
 import ./legs { Leg, covers_legs, leg_end }
 import ./rules {
   dearest_cost, end_of, far_end, fits, is_in_doubt, is_sure, is_well_formed, route_cost,
@@ -30,17 +31,19 @@ internal spec fn Imitation.is_valid(self) -> Bool {
     }
 }
 
-spec fn Imitation.junction(self, place: Str) -> Int {
-  @junctions.places.get(place) else destination
+spec fn Imitation.node(self, place: Str) -> Int { @junctions.atlas.node(place) }
+
+spec fn Imitation.is_junction(self, node: Int) -> Bool {
+  0 <= node < @junctions.atlas.junction_count
 }
 
 // The strategy stays at the leg's start until the tree, which is at `here`, reaches a junction.
 // Once it's at the destination, it doesn't matter where the tree goes.
 spec fn Imitation.keeps_up(self, leg: Leg, here: Str) -> Bool {
-  @junctions.places.get(leg.start) is some(at)
-    and (at == destination
-      or (leg_end(@trip.roads, @junctions.places, leg.start, leg.route) == here
-        and (leg.route.is_empty() or not @junctions.places.has(here))))
+  @is_junction(leg.start)
+    and (leg.start == destination
+      or (leg_end(@trip.roads, @junctions.atlas, leg.start, leg.route) == @node(here)
+        and (leg.route.is_empty() or not @is_junction(@node(here)))))
 }
 
 // The two calendars differ in length, so this compares counts of days as shares of each.
@@ -67,31 +70,31 @@ spec fn Imitation.is_link_of(self, link: Link, number: Int) -> Bool {
 // The link for an uncertain road that's in front of the traveler.
 spec fn Imitation.link_to_see(self, here: Str, number: Int) -> Link? {
   claim if result is some(link) {
-    @game.links.has(link) and link.from == @junction(here) and @is_link_of(link, number)
+    @game.links.has(link) and link.from == @node(here) and @is_link_of(link, number)
   }
 
-  @game.links.first_where(link => link.from == @junction(here) and @is_link_of(link, number))
+  @game.links.first_where(link => link.from == @node(here) and @is_link_of(link, number))
 }
 
 // An open link that costs no more than a leg, and ends where it does.
 spec fn Imitation.link_to_drive(self, leg: Leg, end: Str, known: [Status]) -> Link? {
   @game.links.first_where(link => {
-    link.from == @junction(leg.start)
-      and link.to == @junction(end)
+    link.from == leg.start
+      and link.to == @node(end)
       and link.cost <= route_cost(@trip.roads, leg.route)
       and link_status(link, known) == :open
   })
 }
 
 spec fn Imitation.can_end_leg(self, leg: Leg, end: Str, known: [Status]) -> Bool {
-  @junction(end) == @junction(leg.start)
+  @node(end) == leg.start
     or @link_to_drive(leg, end, known) is not none
     or route_cost(@trip.roads, leg.route) > @trip.penalty
 }
 
 // Catches up with a tree whose leg has reached a junction, and goes on from there with `rest`.
 spec fn Imitation.end_leg(self, leg: Leg, end: Str, rest: Strategy, known: [Status]) -> Strategy {
-  if @junction(end) == @junction(leg.start) { return rest }
+  if @node(end) == leg.start { return rest }
 
   // A leg only lacks a link if it costs more than the penalty.
   link = @link_to_drive(leg, end, known) else return :give_up
@@ -116,13 +119,13 @@ spec fn Imitation.of(
   require done >= 0
   decreases (depth(tree), max(tree.route.size - done, 0))
 
-  if @junction(leg.start) == destination { return :arrive }
+  if leg.start == destination { return :arrive }
   if tree.route.get(done) is some(number) {
     next = far_end(@trip.roads, number, here) else return :give_up
     longer = Leg { start: leg.start, route: leg.route + [number] }
-    if not @junctions.places.has(next) { return @of(tree, done + 1, next, longer, known) }
+    if not @is_junction(@node(next)) { return @of(tree, done + 1, next, longer, known) }
 
-    rest = @of(tree, done + 1, next, Leg { start: next, route: [] }, known)
+    rest = @of(tree, done + 1, next, Leg { start: @node(next), route: [] }, known)
     return @end_leg(longer, next, rest, known)
   }
 
@@ -153,17 +156,15 @@ spec fn Imitation.matches(
 proof fn risk_has_link(imitation: Imitation, leg: Leg, here: Str, number: Int) {
   spec roads = imitation.trip.roads
 
-  require imitation.is_valid(),
-    imitation.keeps_up(leg, here),
-    imitation.junction(leg.start) != destination
+  require imitation.is_valid(), imitation.keeps_up(leg, here), leg.start != destination
   require is_in_doubt(roads, number, []), far_end(roads, number, here) is not none
 
-  claim leg.route.is_empty() and leg.start == here
+  claim leg.route.is_empty() and leg.start == imitation.node(here)
   claim far_end(roads, number, here) is some(next)
-    and imitation.junctions.places.has(next)
+    and imitation.is_junction(imitation.node(next))
     and any link in imitation.game.links {
-      link.from == imitation.junction(here)
-        and link.to == imitation.junction(next)
+      link.from == imitation.node(here)
+        and link.to == imitation.node(next)
         and link.cost == roads[number].cost
         and imitation.is_link_of(link, number)
     }
@@ -182,14 +183,12 @@ proof fn drive_is_imitated(
   spec roads = imitation.trip.roads
   spec longer = Leg { start: leg.start, route: leg.route + [number] }
 
-  require imitation.is_valid(),
-    imitation.keeps_up(leg, here),
-    imitation.junction(leg.start) != destination
+  require imitation.is_valid(), imitation.keeps_up(leg, here), leg.start != destination
   require imitation.knows(known, seen),
     every sighting in seen { is_in_doubt(roads, sighting.road, []) }
   require is_sure(roads, number, seen), far_end(roads, number, here) == next
 
-  claim if not imitation.junctions.places.has(next) {
+  claim if not imitation.is_junction(imitation.node(next)) {
     imitation.keeps_up(longer, next)
   } else {
     imitation.can_end_leg(longer, next, known)
@@ -197,10 +196,7 @@ proof fn drive_is_imitated(
 
   if is_sure(roads, number, []) {
     unfold covers_legs(
-      imitation.trip,
-      imitation.junctions.places,
-      imitation.junctions.links,
-      imitation.junction(leg.start),
+      imitation.trip, imitation.junctions.atlas, imitation.junctions.links, leg.start,
     )
   } else {
     risk_has_link(imitation, leg, here, number)
@@ -254,11 +250,11 @@ proof fn leg_is_imitated(
 
   require imitation.game.penalty == trip.penalty, imitation.knows(known, seen)
   require imitation.can_end_leg(leg, end, known), paid <= route_cost(trip.roads, tree.route)
-  require imitation.matches(rest, imitation.junction(end), known, tree, seen, -paid)
+  require imitation.matches(rest, imitation.node(end), known, tree, seen, -paid)
 
   claim imitation.matches(
     imitation.end_leg(leg, end, rest, known),
-    imitation.junction(leg.start),
+    leg.start,
     known,
     tree,
     seen,
@@ -321,7 +317,7 @@ proof fn tree_is_imitated(
   spec extra = route_cost(trip.roads, leg.route) - route_cost(trip.roads, tree.route[..done])
   claim imitation.matches(
     imitation.of(tree, done, here, leg, known),
-    imitation.junction(leg.start),
+    leg.start,
     known,
     tree,
     seen,
@@ -329,15 +325,15 @@ proof fn tree_is_imitated(
   )
 
   costs_its_route(trip, tree, seen)
-  if imitation.junction(leg.start) == destination { return }
+  if leg.start == destination { return }
   if tree.route.get(done) is some(number) {
     route_begins(trip.roads, tree.route, start, done + 1)
     if far_end(trip.roads, number, here) is some(next) {
       drive_is_imitated(imitation, leg, here, number, next, known, seen)
       longer = Leg { start: leg.start, route: leg.route + [number] }
       paid = route_cost(trip.roads, tree.route[..done + 1])
-      if imitation.junctions.places.has(next) {
-        fresh = Leg { start: next, route: [] }
+      if imitation.is_junction(imitation.node(next)) {
+        fresh = Leg { start: imitation.node(next), route: [] }
         rest = imitation.of(tree, done + 1, next, fresh, known)
         tree_is_imitated(imitation, tree, start, done + 1, next, fresh, known, seen)
         leg_is_imitated(imitation, longer, next, rest, known, tree, seen, paid)
@@ -390,13 +386,13 @@ internal proof fn no_tree_is_better(
   spec game = imitation.game
 
   require imitation.is_valid(), known == game.closures.map(_ => Status.unseen)
-  require game.is_unbeatable(price, imitation.junctions.start, known, ceiling)
+  require game.is_unbeatable(price, imitation.junctions.atlas.start, known, ceiling)
   require same_value(expected, Ratio { top: price.expected, bottom: game.scale })
   require is_well_formed(trip, tree, trip.start, []), fits(dearest_cost(trip, tree), ceiling)
 
   claim is_lower_bound(expected, price.worst, trip, tree)
 
-  leg = Leg { start: trip.start, route: [] }
+  leg = Leg { start: imitation.node(trip.start), route: [] }
   tree_is_imitated(imitation, tree, trip.start, 0, trip.start, leg, known, [])
   prove game.costs_at_least(imitation.of(tree, 0, trip.start, leg, known), known, price)
   prove is_lower_bound(Ratio { top: price.expected, bottom: game.scale }, price.worst, trip, tree)
@@ -412,11 +408,11 @@ internal proof fn no_tree_is_within(
   spec trip = imitation.trip
 
   require imitation.is_valid(), known == imitation.game.closures.map(_ => Status.unseen)
-  require imitation.game.is_over_budget(imitation.junctions.start, known, ceiling)
+  require imitation.game.is_over_budget(imitation.junctions.atlas.start, known, ceiling)
   require is_well_formed(trip, tree, trip.start, [])
 
   claim dearest_cost(trip, tree) > ceiling
 
-  leg = Leg { start: trip.start, route: [] }
+  leg = Leg { start: imitation.node(trip.start), route: [] }
   tree_is_imitated(imitation, tree, trip.start, 0, trip.start, leg, known, [])
 }

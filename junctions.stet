@@ -2,13 +2,14 @@
 // search takes the same time however many ordinary roads there are.
 
 import graph
+import ./atlas { Atlas, Ends, destination }
 import ./legs {
-  Leg, are_cheapest, covers_legs, covers_risks, exit_node, extends, has_edges, has_sure_link,
-  is_relaxed, leg_end, leg_is_no_shortcut, more_links_cover_legs,
+  Leg, are_cheapest, covers_legs, covers_risks, exit_node, has_edges, has_sure_link, is_relaxed,
+  leg_end, leg_is_no_shortcut, more_links_cover_legs,
 }
 import ./routes { Route, Routes }
 import ./rules { is_in_doubt, route_cost }
-import ./trip { Trip }
+import ./trip { Road, Trip }
 
 // A way from one junction to another that passes through none. It's either one uncertain road,
 // whose index in `Junctions.risks` is `risk`, or the cheapest route over roads that never close.
@@ -19,15 +20,14 @@ internal data Link { from: Size, to: Size, cost: Int, route: Route, risk: Size? 
 // The links that begin and end at a junction, as indexes in `Junctions.links`.
 internal data Junction { exits: List<Size> = [], entries: List<Size> = [] }
 
-// The junctions are the destination, the start, and the ends of the uncertain roads. `risks` has
-// those roads' numbers.
+// `risks` has the numbers of the uncertain roads that aren't loops. No link leaves the destination,
+// since the trip ends there.
 internal type Junctions {
   internal readonly all: List<Junction>,
   internal readonly links: List<Link>,
   internal readonly routes: Routes,
   internal readonly risks: List<Int>,
-  internal readonly start: Size,
-  internal readonly places: ProofOnly<Map<Text, Size>>,
+  internal readonly atlas: Atlas,
 }
   claim are_listed(@all, @links)
   claim every at, junction in @all {
@@ -47,54 +47,47 @@ internal spec fn are_listed(all: [Junction], links: [Link]) -> Bool {
   }
 }
 
-// The destination is always the first junction. No link leaves it, since the trip ends there.
-internal const destination = 0
-
 // The links leave out nothing that a traveler could do on the trip's roads.
 internal spec fn Junctions.covers(self, trip: Trip) -> Bool {
-  @places.get(trip.destination) == destination
-    and @places.get(trip.start) == @start
-    and (every number in @risks { is_in_doubt(trip.roads, number, []) })
+  @atlas.is_of(trip)
+    and (every number in @risks { is_risk(trip.roads, @atlas, number) })
     and (every later in 0..@risks.size {
       every earlier in 0..later { @risks[earlier] < @risks[later] }
     })
-    and covers_risks(trip.roads, @places, @links, @risks)
-    and every _, from in @places {
-      from == destination or covers_legs(trip, @places, @links, from)
+    and covers_risks(trip.roads, @atlas, @links, @risks)
+    and every from in destination + 1..@atlas.junction_count {
+      covers_legs(trip, @atlas, @links, from)
     }
+}
+
+spec fn is_risk(roads: [Road], atlas: Atlas, number: Int) -> Bool {
+  is_in_doubt(roads, number, []) and atlas.ends.get(number) is some(ends) and ends.from != ends.to
 }
 
 internal fn Junctions.of(trip: Trip) -> Junctions {
   claim result.covers(trip)
 
-  // Places are numbered as they're met, so the junctions get the lowest numbers.
-  var places = Map<Text, Size>(), risks = List<Int>(), links = List<Link>(), routes = Routes()
-  _ = number_of(edit places, trip.destination)
-  start = number_of(edit places, trip.start)
-
+  atlas = Atlas.of(trip)
+  var risks = List<Int>(), links = List<Link>(), routes = Routes()
   for number, road in trip.roads {
-    invariant places.get(trip.destination) == destination and places.get(trip.start) == start
-    invariant every _, junction in places { junction < places.size }
-    invariant every earlier in risks { earlier < number and is_in_doubt(trip.roads, earlier, []) }
-    invariant covers_risks(trip.roads[..number], places, links, risks)
+    invariant every earlier in risks { earlier < number and is_risk(trip.roads, atlas, earlier) }
+    invariant covers_risks(trip.roads[..number], atlas, links, risks)
 
-    if not road.is_uncertain() { continue }
-    from = number_of(edit places, road.from)
-    to = number_of(edit places, road.to)
+    if not road.is_uncertain() or atlas.ends[number].is_loop() { continue }
+    Ends { from, to } = atlas.ends[number]
     link = Link { from, to, cost: road.cost, route: routes.add([number]), risk: risks.size }
     links.push(link)
     if not road.is_one_way { links.push(Link { ..link, from: to, to: from }) }
     risks.push(number)
   }
 
-  var all = List.filled(places.size, Junction {})
+  var all = List.filled(atlas.junction_count, Junction {})
   links.retain(link => link.from != destination)
-  numbers: ProofOnly<Map<Text, Size>> = proof_only(places)
-  sure = sure_links(trip, places, edit routes)
-  prove every from in destination + 1..numbers.size {
-    covers_legs(trip, numbers, links + sure, from)
+  sure = sure_links(trip, atlas, edit routes)
+  prove every from in destination + 1..atlas.junction_count {
+    covers_legs(trip, atlas, links + sure, from)
   } by {
-    more_links_cover_legs(trip, numbers, sure, links + sure, from)
+    more_links_cover_legs(trip, atlas, sure, links + sure, from)
   }
 
   links.append(sure)
@@ -105,7 +98,7 @@ internal fn Junctions.of(trip: Trip) -> Junctions {
     all[link.to].entries.push(index)
   }
 
-  Junctions { all, links, routes, risks, start, places: numbers }
+  Junctions { all, links, routes, risks, atlas }
 }
 
 // The cheapest way between a junction and the origin of a search, by its cost and the link at the
@@ -204,22 +197,21 @@ internal fn Junctions.route_to(self, to: Size, ways: [Way?]) -> List<Int> {
 
 fn is_cheaper(a: (Int, Size), b: (Int, Size)) -> Bool { a.0 < b.0 }
 
-// Returns the links over roads that never close. `places` starts with just the junctions.
-fn sure_links(trip: Trip, take places: Map<Text, Size>, edit routes: Routes) -> List<Link> {
-  proved require every _, junction in places { junction < places.size }
+// Returns the links over roads that never close.
+fn sure_links(trip: Trip, atlas: Atlas, edit routes: Routes) -> List<Link> {
   claim every link in result { link.risk is none }
-  claim every from in destination + 1..places.size { covers_legs(trip, places, result, from) }
+  claim every from in destination + 1..atlas.junction_count {
+    covers_legs(trip, atlas, result, from)
+  }
 
-  spec junctions = places
-  junction_count = places.size
+  junction_count = atlas.junction_count
   var edges = List<(Int, Int)>(), road_of_edge = List<Int>()
   for number, road in trip.roads {
-    invariant extends(places, junctions) and edges.size == road_of_edge.size
-    invariant has_edges(trip.roads[..number], places, edges, road_of_edge)
+    invariant edges.size == road_of_edge.size
+    invariant has_edges(trip.roads[..number], atlas, edges, road_of_edge)
 
-    if not road.is_always_open() { continue }
-    from = number_of(edit places, road.from)
-    to = number_of(edit places, road.to)
+    if not road.is_always_open() or atlas.ends[number].is_loop() { continue }
+    Ends { from, to } = atlas.ends[number]
     edges.push((from, to))
     road_of_edge.push(number)
     if road.is_one_way { continue }
@@ -228,14 +220,14 @@ fn sure_links(trip: Trip, take places: Map<Text, Size>, edit routes: Routes) -> 
   }
 
   // The roads out of a junction leave from a second node, so that no path can pass through it.
-  first_exit = places.size
+  first_exit = atlas.node_count
   spec plain_edges = edges
   for edit edge in edges {
     if edge.0 < junction_count { edge.0 += first_exit }
   }
 
   prove every index, edge in plain_edges {
-    edges[index].0 == exit_node(edge.0, junction_count, first_exit) and edges[index].1 == edge.1
+    edges[index].0 == exit_node(atlas, edge.0) and edges[index].1 == edge.1
   }
 
   network = graph.Network.from_edges(first_exit + junction_count, edges)
@@ -245,9 +237,7 @@ fn sure_links(trip: Trip, take places: Map<Text, Size>, edit routes: Routes) -> 
   var links = List<Link>()
   for from in destination + 1..junction_count {
     // Adding this junction's links keeps those of the earlier ones.
-    invariant every earlier in destination + 1..from {
-      covers_legs(trip, junctions, links, earlier)
-    }
+    invariant every earlier in destination + 1..from { covers_legs(trip, atlas, links, earlier) }
 
     paths = network.shortest_paths([first_exit + from], costs)
     spec found = range_list(0, first_exit + junction_count).map(node => paths.cost(node))
@@ -255,7 +245,7 @@ fn sure_links(trip: Trip, take places: Map<Text, Size>, edit routes: Routes) -> 
       is_relaxed(found, edge.0, edge.1, costs[index], trip.penalty)
     }
 
-    prove are_cheapest(trip, places, junction_count, found)
+    prove are_cheapest(trip, atlas, found)
 
     var added = Map<Size, Route>()
     spec before = links
@@ -275,22 +265,17 @@ fn sure_links(trip: Trip, take places: Map<Text, Size>, edit routes: Routes) -> 
 
     prove every leg: Leg {
       cost = route_cost(trip.roads, leg.route)
-      if junctions.get(leg.start) == from
+      if leg.start == from
           and cost <= trip.penalty
-          and leg_end(trip.roads, junctions, leg.start, leg.route) is some(end)
-          and junctions.get(end) is some(to)
+          and leg_end(trip.roads, atlas, leg.start, leg.route) is some(to)
+          and to < junction_count
           and to != from {
         has_sure_link(links, from, to, cost)
       }
     } by {
-      leg_is_no_shortcut(trip, junctions, places, found, leg.start, leg.route)
+      leg_is_no_shortcut(trip, atlas, found, leg.start, leg.route)
     }
   }
 
   links
-}
-
-fn number_of(edit places: Map<Text, Size>, name: Str) -> Size {
-  next = places.size
-  places.get_or_insert(name, next)
 }

@@ -14,7 +14,7 @@ fn Junctions.full_links(self) -> List<FullLink> {
 // In the mountain trip, Lake is junction 0, Home is 1 and Gate is 2.
 test "a link is an uncertain road, or a route that passes no junction" {
   junctions = Junctions.of(mountain())
-  expect junctions.risks == [pass] and junctions.start == 1
+  expect junctions.risks == [pass] and junctions.atlas.start == 1
   expect junctions.full_links() == [
     FullLink { from: 2, to: 0, cost: 10, route: [pass], risk: 0 },
     FullLink { from: 1, to: 0, cost: 50, route: [valley] },

@@ -10,10 +10,11 @@
 // within it if every unseen road were closed.
 
 import big { Nat }
+import ./atlas { destination }
 import ./days { Status, is_lower_bound }
 import ./fraction { Fraction, divide_exactly, reduced }
 import ./imitation { Imitation, no_tree_is_better, no_tree_is_within }
-import ./junctions { Junctions, Link, Way, destination, is_within }
+import ./junctions { Junctions, Link, Way, is_within }
 import ./rules { dearest_cost, fits, is_well_formed }
 import ./strategy {
   Game, Price, best_move_is_unbeatable, floor_is_unbeatable, left_of, looking_is_unbeatable,
@@ -98,7 +99,7 @@ spec fn Search.imitation(self, trip: Trip) -> Imitation {
 internal spec fn Search.is_for(self, trip: Trip) -> Bool { @imitation(trip).is_valid() }
 
 fn Search.start(self) -> State {
-  State { at: @junctions.start, known: List.filled(@closures.size, Status.unseen) }
+  State { at: @junctions.atlas.start, known: List.filled(@closures.size, Status.unseen) }
 }
 
 // Returns a tree with the lowest worst case. Every unseen road may be closed, so no look can lower

@@ -1,8 +1,9 @@
 // Describes every way of traveling between junctions, so that the search can claim that none is
 // better than its answer. The lemmas here are the reasons why it may skip so many of them.
 
+import ./atlas { destination }
 import ./days { Status, cases_of, day_count, seeing_shares_days, seeing_splits_days }
-import ./junctions { Link, Way, destination, is_no_shortcut, is_within }
+import ./junctions { Link, Way, is_no_shortcut, is_within }
 import ./rules { fits }
 import ./trip { Chance }
 
