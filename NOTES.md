@@ -19,6 +19,7 @@
    refused only when no plan is within it.
 9. A plan that I've updated with a new forecast is priced exactly, by the new chance.
 10. An update never raises the worst case, so a ceiling that I've promised still stands.
+11. Side roads never change a search's prices, and never use up my limit on states.
 
 ## Other rules
 - A road is seen from any place where it can be entered, so a one-way road only from its entrance.
@@ -26,6 +27,10 @@
 - Chances of 0 and 1 are known from the start. Such a road is never looked at, and a case that can't
   happen doesn't count toward the worst case.
 - "A few" uncertain roads is about ten. More aren't refused, and a plan is always exactly the best.
+- A side road is one that no route from the start to the destination can use without passing some
+  place twice, even with all roads open and two-way. In any search, an uncertain one takes about the
+  time and memory of a sure one. It stays in the trip under its own number.
+- A road that's always closed is no part of a route, so it can leave others as side roads.
 - A road stays open or closed for the whole trip, in both directions. Looking at it is free.
 - Of plans with the same expected cost, one with the lowest worst case is chosen. There's no third
   rule for ties, so a plan may drive a road that costs 0 for no gain.

@@ -1,5 +1,8 @@
 // Gives each place on a map a number, called its node, so that later steps needn't look up names.
+// A place that only side roads lead to shares the node of the place that it hangs from. That turns
+// each side road into a loop, which the search never sees.
 
+import ./side_roads { anchors_of }
 import ./trip { Trip }
 
 // The numbers of a road's two places.
@@ -56,7 +59,8 @@ internal fn Atlas.of(trip: Trip) -> Atlas {
     ends[number] = Ends { from, to: number_of(edit places, road.to) }
   }
 
-  var numbering = Numbering { nodes: List.filled(places.size, none) }
+  anchors = anchors_of(ends, places.size, start)
+  var numbering = Numbering { anchors, nodes: List.filled(places.size, none) }
   numbering.add(destination)
   numbering.add(start)
   for number, road in trip.roads {
@@ -66,8 +70,8 @@ internal fn Atlas.of(trip: Trip) -> Atlas {
   junction_count = numbering.count
   for pair in ends { numbering.add_ends(pair) }
 
-  // A place that has nothing but loops can't be reached, so its node doesn't matter.
-  nodes = numbering.nodes.map(node => node else destination)
+  nodes =
+    numbering.anchors.map(anchor => numbering.nodes[anchor] else panic("an anchor has a node"))
   for edit pair in ends { pair = Ends { from: nodes[pair.from], to: nodes[pair.to] } }
 
   Atlas {
@@ -85,17 +89,19 @@ fn number_of(edit places: Map<Text, Size>, name: Str) -> Size {
   places.get_or_insert(name, next)
 }
 
-// Gives places their nodes, in the order that they're added.
-type Numbering { nodes: List<Size?>, count: Size = 0 }
+// Gives the anchors of places their nodes, in the order that the places are added.
+type Numbering { anchors: List<Size>, nodes: List<Size?>, count: Size = 0 }
 
 fn Numbering.add(edit self, place: Size) {
-  if @nodes[place] is not none { return }
-  @nodes[place] = @count
+  edit node = @nodes[@anchors[place]]
+  if node is not none { return }
+  node = @count
   @count += 1
 }
 
+// A side road is skipped, so that it can't change the order, which decides how ties go.
 fn Numbering.add_ends(edit self, ends: Ends) {
-  if ends.is_loop() { return }
+  if @anchors[ends.from] == @anchors[ends.to] { return }
   @add(ends.from)
   @add(ends.to)
 }

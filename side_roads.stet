@@ -1,0 +1,83 @@
+// Finds the parts of a map that hang from a single place, and so can't help a traveler.
+//
+// A *side road* is on no route from the start to the destination that passes each place once, even
+// if all roads are two-way. Whoever drives one has to give up, or come back to the place where they
+// left those routes, and nothing that they see on the way says anything about the other roads.
+
+import ./atlas { Ends, destination }
+
+// Returns each place's *anchor*. A place on such a route is its own, and any other has the one that
+// it hangs from, or the destination if it's cut off. So a road is a side road just if its two ends
+// have the same anchor.
+//
+// `graph.dominators` can find these too, but it slows the plan for a large map by a tenth or more.
+internal fn anchors_of(roads: [Ends], place_count: Size, start: Size) -> List<Size> {
+  var anchors = List<Size>.filled(place_count, destination)
+  if start == destination { return anchors }
+
+  anchors[start] = start
+  visits = walk(roads, place_count, start)
+  for visit in visits[2..] {
+    // A route can go on from the parent to here only if there's another way back, past the parent.
+    parent = visits[visit.parent].place
+    is_on_a_route = anchors[parent] == parent and visit.earliest < visit.parent
+    anchors[visit.place] = if is_on_a_route { visit.place } else { anchors[parent] }
+  }
+
+  anchors
+}
+
+// A place that a walk has reached from `parent`. `earliest` is the first visit that's one road from
+// here, or from a place that was reached through here. Both are indexes in the list of visits.
+type Visit { place: u32, parent: u32, earliest: u32 }
+
+// Walks the map depth first, as if a road had led from the destination to the start.
+fn walk(roads: [Ends], place_count: Size, start: Size) -> List<Visit> {
+  var exits = Exits.of(roads, place_count)
+  var visits = List<Visit>(), visit_of = List<u32?>.filled(place_count, none)
+  for place in [destination, start] {
+    visit_of[place] = u32(visits.size)
+    visits.push(Visit { place: u32(place), parent: 0, earliest: 0 })
+  }
+
+  var at: u32 = 1
+  while at > 0 {
+    Visit { place, parent, earliest } = visits[at]
+    next = exits.follow_next(roads, place) else {
+      visits[parent].earliest = min(visits[parent].earliest, earliest)
+      at = parent
+      continue
+    }
+
+    if visit_of[next] is some(earlier) {
+      visits[at].earliest = min(earliest, earlier)
+    } else {
+      visits.push(Visit { place: u32(next), parent: at, earliest: at })
+      at = u32(visits.size - 1)
+      visit_of[next] = at
+    }
+  }
+
+  visits
+}
+
+// The ways out of each place that haven't been followed, as linked lists. Road n is exit 2n from
+// its first place, and exit 2n + 1 from its second.
+type Exits { first: List<u32?>, after: List<u32?> }
+
+fn Exits.of(roads: [Ends], place_count: Size) -> Exits {
+  var first = List<u32?>.filled(place_count, none), after = List<u32?>.filled(2 * roads.size, none)
+  for number, ends in roads {
+    after[2 * number] = replace(edit first[ends.from], u32(2 * number))
+    after[2 * number + 1] = replace(edit first[ends.to], u32(2 * number + 1))
+  }
+
+  Exits { first, after }
+}
+
+// Removes one of a place's exits, and returns where it leads.
+fn Exits.follow_next(edit self, roads: [Ends], place: Size) -> Size? {
+  exit = try @first[place]
+  @first[place] = @after[exit]
+  if exit % 2 == 0 { roads[exit / 2].to } else { roads[exit / 2].from }
+}
