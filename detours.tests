@@ -49,9 +49,13 @@ test "a second pass is tried after the first, if it's near" {
   expect best.expected_cost == Fraction.of(6 * 20 + 25 + 80, 8) and best.worst_case == 80
 }
 
+// A dead end is a side road. With this way on from it, it isn't, though it's still of no use.
+fn dear_track(from: Str, to: Str) -> Road { Road { from, to, cost: 5000 } }
+
 test "a look that changes nothing is left out" {
   var trip = mountain()
   trip.roads.push(Road { from: "Home", to: "Farm", cost: 1, closure: Chance.percent(50) })
+  if each(false, true) { trip.roads.push(dear_track("Farm", "Lake")) }
   expect plan(trip).tree == try_the_pass()
 }
 
@@ -69,10 +73,12 @@ expect "{UnknownPlace { name: "Lak" }}" == "no road begins or ends at Lak"
 
 test "roads that can't matter aren't searched" {
   var trip = mountain()
+  has_tracks = each(false, true)
   for farm in 0..60 {
     closure = Chance.percent(50)
     trip.roads.push(Road { from: "Home", to: "Lane {farm}", cost: 30 })
     trip.roads.push(Road { from: "Lane {farm}", to: "Farm {farm}", cost: 1, closure })
+    if has_tracks { trip.roads.push(dear_track("Farm {farm}", "Lake")) }
   }
 
   expect plan(trip).tree == try_the_pass()
@@ -94,11 +100,15 @@ test "a search that's over its limit fails, and doesn't settle for a worse plan"
 expect "{TooManyStates { max_states: 3 }}"
   == "the search needs more than 3 states, which is max_states"
 
-test "a sure way past side roads is driven without a look, even if it costs just the penalty" {
+test "a sure way past uncertain roads is driven without a look, even if it costs just the penalty" {
   var roads = List<Road>()
   for at in 0..40 {
     roads.push(Road { from: "{at}", to: "{at + 1}", cost: 1 })
     roads.push(Road { from: "{at}", to: "Farm {at}", cost: 1, closure: Chance.percent(50) })
+  }
+
+  if each(false, true) {
+    roads.append(List.filled_by(40, at => dear_track("Farm {at}", "40")))
   }
 
   trip = Trip { roads, start: "0", destination: "40", penalty: each(40, 1000) }

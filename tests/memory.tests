@@ -17,18 +17,25 @@ fn highway(length: Int) -> List<Road> {
   List.filled_by(length, at => Road { from: "{at}", to: "{at + 1}", cost: 1 })
 }
 
-// Adds a lane from the highway to a farm, whose own road is uncertain.
-fn add_farm(edit roads: List<Road>, at: Int) {
-  (lane, farm) = ("Lane {roads.size}", "Farm {roads.size}")
-  roads.push(Road { from: "{at}", to: lane, cost: 1 })
-  roads.push(Road { from: lane, to: farm, cost: 1, closure: Chance.percent(50) })
+// Adds a lane from the highway to a farm, whose own road is uncertain. A track that's too dear to
+// drive leads on to the destination, so that these aren't side roads.
+fn add_farm(edit trip: Trip, at: Int) {
+  (lane, farm) = ("Lane {trip.roads.size}", "Farm {trip.roads.size}")
+  trip.roads.push(Road { from: "{at}", to: lane, cost: 1 })
+  trip.roads.push(Road { from: lane, to: farm, cost: 1, closure: Chance.percent(50) })
+  trip.roads.push(Road { from: farm, to: trip.destination, cost: 5000, is_one_way: true })
 }
 
 test "a highway isn't stored again for each pair of farms at its two ends" {
-  var roads = highway(1000)
-  for farm in 0..120 { add_farm(edit roads, farm % 2 * 1000) }
+  var trip = Trip {
+    roads: highway(1000),
+    start: "Lane 1000",
+    destination: "Lane 1003",
+    penalty: 5000,
+  }
 
-  trip = Trip { roads, start: "Lane 1000", destination: "Lane 1002", penalty: 5000 }
+  for farm in 0..120 { add_farm(edit trip, farm % 2 * 1000) }
+
   expect worst_case_within(trip, 16 << 20) == 1002
 }
 
@@ -42,10 +49,10 @@ test "memory grows no faster than the uncertain roads times all the roads" (seed
     roads.push(Road { from: "{rng.below(length)}", to: "{rng.below(length)}", cost: u32(length) })
   }
 
-  for _ in 0..farm_count { add_farm(edit roads, rng.below(length + 1)) }
+  var trip = Trip { roads, start: "0", destination: "{length}", penalty: 5000 }
+  for _ in 0..farm_count { add_farm(edit trip, rng.below(length + 1)) }
 
-  trip = Trip { roads, start: "0", destination: "{length}", penalty: 5000 }
-  memory = (1 << 20) + 100 * farm_count * roads.size
+  memory = (1 << 20) + 100 * farm_count * trip.roads.count(road => not road.is_one_way)
   expect worst_case_within(trip, memory) == length
 }
 
