@@ -3,7 +3,7 @@
 import detours { Chance, Road, Trip }
 import random
 import tasks
-import ./cases { one_gate }
+import ./cases { eight_stages, one_gate, prices }
 
 // Returns the trip's worst case. The test fails if planning it takes more memory than this.
 fn worst_case_within(trip: Trip, memory: Int) -> Int {
@@ -70,4 +70,19 @@ test "side roads take memory in step with their number, however many are uncerta
 
   limits = tasks.Limits { memory: (1 << 20) + 1000 * trip.roads.size }
   expect tasks.isolated(limits, () => detours.trade_offs(trip, max_states: 100).size) == 2
+}
+
+test "200,000 unused roads aren't stored again for each of 175 trade-offs" {
+  set_time_limit(120s)
+  var trip = eight_stages()
+  for at in 0..200_000 {
+    trip.roads.push(Road { from: "far {at}", to: "far {at + 1}", cost: 7 })
+  }
+
+  found = tasks.isolated(limits: tasks.Limits { memory: 300_000_000 }, () => {
+    detours.trade_offs(trip).map(plan => (prices(plan), plan.trip.roads.size))
+  })
+
+  expect found.size == 175 and found.all(((_, road_count)) => road_count == 200_024)
+  expect found[0].0 == "(12750, 12750)" and found[174].0 == "(17850, 16575/2)"
 }
