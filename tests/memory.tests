@@ -86,3 +86,27 @@ test "200,000 unused roads aren't stored again for each of 175 trade-offs" {
   expect found.size == 175 and found.all(((_, road_count)) => road_count == 200_024)
   expect found[0].0 == "(12750, 12750)" and found[174].0 == "(17850, 16575/2)"
 }
+
+// The extra roads are too dear to drive. They may be cut off, a dead end or another way through,
+// and the map's bulk may be in their number or in their names.
+test "a request pays for the map about once, however many plans it returns" (seed: u32) {
+  set_time_limit(120s)
+  var rng = random.new(seed), trip = eight_stages()
+  stage_count = 1 + rng.below(5)
+  trip.destination = "{stage_count}"
+
+  (length, name) = (1 + rng.below(2000), "x".repeat(rng.below(500)))
+  var here: Text = if rng.below(3) == 0 { "Island" } else { trip.start }
+  for at in 1..=length {
+    next: Text = if at == length and rng.below(2) == 0 { trip.destination } else { "{name} {at}" }
+    trip.roads.push(Road { from: here, to: next, cost: 1_000_000 })
+    here = next
+  }
+
+  map_size = trip.roads.sum(road => 100 + road.from.size + road.to.size)
+  are_whole = tasks.isolated(limits: tasks.Limits { memory: (2 << 20) + 4 * map_size }, () => {
+    detours.trade_offs(trip).all(plan => plan.trip.roads == trip.roads)
+  })
+
+  expect are_whole
+}
