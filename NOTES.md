@@ -53,6 +53,7 @@
   one before. They go from the lowest worst case of any plan to the plan with no ceiling. The best
   plan under any ceiling has the prices of the last one that's within it.
 - A limit on states covers a whole request, however many plans it returns.
+- A request pays for the size of its map about once, and each plan still gives the whole trip.
 - Time and memory don't depend on how large the costs or the ceiling are.
 - Every plan gives its chance of giving up, in lowest terms. The outline doesn't show it.
 - An update gives a new plan, for the same trip with one road's chance changed. It keeps the

@@ -97,6 +97,7 @@ return none if they're out of range. The penalty is paid on top of what has been
 | `detours.plan(trip)` | The best plan. It fails with `UnknownPlace` if no road touches the start or the destination, unless they're the same place. |
 | `detours.plan_within(trip, ceiling)` | The best plan that never costs more than the ceiling. If `detours.plan`'s is within it, it's that very tree. It fails with `UnknownPlace` as above, or else with `CeilingTooLow` if no plan is within it. That has the `ceiling`, and the `lowest_worst_case` of any plan. |
 | `detours.trade_offs(trip)` | A list of plans, each with a higher worst case and a lower expected cost than the one before. The first has the lowest worst case of any plan, and the last is `detours.plan`'s. It fails with `UnknownPlace` as above. |
+| `plan.trip` | The whole trip, as a `Frozen<Trip>` that the plans from one request share. See below. |
 | `plan.tree` | A `route` of roads to drive, and `then` one of `:arrive`, `:give_up` or `:look(look)`. A look has a `road`, and the trees `if_open` and `if_closed`. |
 | `plan.expected_cost` | A `Fraction`, which has `numerator`, `denominator` and `to_float()`. |
 | `plan.worst_case` | The most that following this plan can cost. |
@@ -109,6 +110,16 @@ return none if they're out of range. The penalty is paid on top of what has been
 
 The best plan has the lowest expected cost, and then the lowest worst case. Nothing else settles a
 tie, so **a plan may drive a road that costs 0 for no gain.**
+
+You can read `plan.trip`'s fields and pass it wherever a `Trip` is expected, as in
+`detours.plan(plan.trip)` or `Trip { ..plan.trip, penalty: 500 }`. But since it's shared:
+
+| To | Write | In place of |
+|-|-|-|
+| Compare it with a `Trip` | `plan.trip.value == trip` | `plan.trip == trip` |
+| Change a copy of it | `var trip: Trip = plan.trip` | `var trip = plan.trip` |
+| Get a `Trip` anywhere else that no type is expected | `plans.map(plan => plan.trip.value)` | `plans.map(plan => plan.trip)` |
+| Work out a plan at build time | A `const` for its tree, and `Plan.from_tree` at run time | A `const` for the plan |
 
 ## How large a map can be
 Each uncertain road can triple the search and double the tree. About 10 are comfortable, and beyond
@@ -142,9 +153,9 @@ Here the ceiling is one from the middle of the trade-offs:
 | The same | 10 | 12 ms | 50 ms | 1 s | 726 | 160 MB |
 | The same | 12 | 43 ms | 0.2 s | 27 s | 2,973 | 2.6 GB |
 
-Each trade-off is a whole plan, with its own tree, branches and copy of the trip. So is an updated
-plan. An update takes about as long as `Plan.from_tree`: 0.1 s for 65,536 branches, and 2 s for a
-million.
+Each trade-off is a whole plan, with its own tree and branches, but they all share one trip. An
+updated plan has its own copy. An update takes about as long as `Plan.from_tree`: 0.1 s for 65,536
+branches, and 2 s for a million.
 
 There's no limit by default. `detours.plan(trip, max_states: 100_000)` fails with `TooManyStates`
 once it has tried that many pairs of a place and what's been seen. That doesn't bound memory by

@@ -57,7 +57,7 @@ CeilingTooLow is Shown {
 pub fn plan(take trip: Trip, max_states: Size = system.no_limit) -> Plan
     fails UnknownPlace | TooManyStates {
   claim (fails UnknownPlace) == has_unknown_place(trip)
-  claim if succeeds { identical(result.trip, old trip) }
+  claim if succeeds { identical(result.trip.value, old trip) }
 
   // No other plan for the trip is expected to cost less, or the same with a lower worst case.
   claim if succeeds {
@@ -69,7 +69,7 @@ pub fn plan(take trip: Trip, max_states: Size = system.no_limit) -> Plan
   require_places(trip)
   var search = Search(trip, max_states)
   found = search.best_tree(trip, none)
-  checked(trip, found)
+  checked(Frozen.of(trip), found)
 }
 
 // Of the plans that never cost more than the ceiling, returns the one with the lowest expected
@@ -82,7 +82,7 @@ pub fn plan_within(take trip: Trip, ceiling: Int, max_states: Size = system.no_l
     fails UnknownPlace | CeilingTooLow | TooManyStates {
   claim (fails UnknownPlace) == has_unknown_place(trip)
   claim if succeeds {
-    identical(result.trip, old trip) and is_best_within(result, ceiling)
+    identical(result.trip.value, old trip) and is_best_within(result, ceiling)
   }
 
   // Whichever roads are closed, the traveler pays no more than the ceiling.
@@ -101,10 +101,11 @@ pub fn plan_within(take trip: Trip, ceiling: Int, max_states: Size = system.no_l
 
   require_places(trip)
   var search = Search(trip, max_states)
-  lowest_worst_case = checked(trip, search.safest_tree(trip)).worst_case
+  shared_trip = Frozen.of(trip)
+  lowest_worst_case = checked(shared_trip, search.safest_tree(shared_trip)).worst_case
   if ceiling < lowest_worst_case { fail CeilingTooLow { ceiling, lowest_worst_case } }
 
-  best_within(edit search, trip, ceiling)
+  best_within(edit search, shared_trip, ceiling)
 }
 
 // Returns the plans that some ceiling makes the best, from the lowest worst case to the plan with
@@ -116,7 +117,7 @@ pub fn trade_offs(trip: Trip, max_states: Size = system.no_limit) -> List<Plan>
     fails UnknownPlace | TooManyStates {
   claim (fails UnknownPlace) == has_unknown_place(trip)
   claim if succeeds {
-    every plan in result { identical(plan.trip, trip) }
+    every plan in result { identical(plan.trip.value, trip) }
   }
 
   claim if succeeds {
@@ -141,12 +142,13 @@ pub fn trade_offs(trip: Trip, max_states: Size = system.no_limit) -> List<Plan>
 
   require_places(trip)
   var search = Search(trip, max_states)
-  lowest_worst_case = checked(trip, search.safest_tree(trip)).worst_case
+  shared_trip = Frozen.of(trip)
+  lowest_worst_case = checked(shared_trip, search.safest_tree(shared_trip)).worst_case
 
-  var plans: List<Plan> = [checked(trip, search.best_tree(trip, none))]
+  var plans: List<Plan> = [checked(shared_trip, search.best_tree(trip, none))]
   while plans[plans.size - 1].worst_case > lowest_worst_case {
     // Each plan is the best of those that are safer than the one before, so none lies between them.
-    invariant every plan in plans { identical(plan.trip, trip) }
+    invariant every plan in plans { identical(plan.trip.value, trip) }
     invariant is_best_within(plans[0], Int.max_value())
     invariant every at in 1..plans.size {
       is_best_within(plans[at], plans[at - 1].worst_case - 1)
@@ -155,7 +157,7 @@ pub fn trade_offs(trip: Trip, max_states: Size = system.no_limit) -> List<Plan>
 
     invariant is_best_within(plans[plans.size - 1], plans[plans.size - 1].worst_case)
 
-    safer = best_within(edit search, trip, plans[plans.size - 1].worst_case - 1)
+    safer = best_within(edit search, shared_trip, plans[plans.size - 1].worst_case - 1)
     search.count_states(safer.branches.size)
     plans.push(safer)
   }
@@ -164,7 +166,8 @@ pub fn trade_offs(trip: Trip, max_states: Size = system.no_limit) -> List<Plan>
   plans
 }
 
-fn best_within(edit search: Search, take trip: Trip, ceiling: Int) -> Plan fails TooManyStates {
+fn best_within(edit search: Search, take trip: Frozen<Trip>, ceiling: Int) -> Plan
+    fails TooManyStates {
   proved require search.is_for(trip)
   claim search.is_for(trip)
   claim if succeeds {
@@ -178,8 +181,8 @@ fn best_within(edit search: Search, take trip: Trip, ceiling: Int) -> Plan fails
 
 // Writing out the search's tree isn't proved, so this checks that it's safe and costs what it
 // should.
-fn checked(take trip: Trip, take found: Found) -> Plan {
-  plan = Plan.from_tree(trip, take found.tree) catch flaw {
+fn checked(take trip: Frozen<Trip>, take found: Found) -> Plan {
+  plan = Plan.sharing(trip, take found.tree) catch flaw {
     panic("the search made an unsafe tree: {flaw}")
   }
 
@@ -208,7 +211,7 @@ spec fn is_traded_for(safer: Plan, cheaper: Plan) -> Bool {
 // No plan for the trip is within the ceiling.
 spec fn is_below_every_plan(trip: Trip, ceiling: Int) -> Bool {
   every other: Plan {
-    if identical(other.trip, trip) { ceiling < other.worst_case }
+    if identical(other.trip.value, trip) { ceiling < other.worst_case }
   }
 }
 

@@ -59,7 +59,7 @@ pub fn Plan.with_forecast(self, road: Int, closure: Chance) -> Plan
     result.tree == @tree
   }
 
-  var trip = @trip
+  var trip: Trip = @trip
   edit changed = trip.roads.get(road) else fail UnknownRoad { road }
   changed.closure = closure
 

@@ -16,7 +16,8 @@ import ./tree { Branch, Ending, Look, Sighting, Tree }
 import ./trip { Chance, Road, Trip, shown_name }
 
 pub type Plan {
-  pub readonly trip: Trip,
+  // The plans from one request share their trip, since a map can be far larger than a plan.
+  pub readonly trip: Frozen<Trip>,
   pub readonly tree: Tree,
   pub readonly branches: List<Branch>,
   pub readonly expected_cost: Fraction,
@@ -64,6 +65,16 @@ internal spec fn Plan.is_no_worse_than(self, other: Plan) -> Bool {
 
 // Checks and prices any tree, such as one that was written by hand.
 pub fn Plan.from_tree(take trip: Trip, take tree: Tree) -> Plan fails Flaw {
+  claim succeeds == is_well_formed(trip, tree, trip.start, [])
+  claim if succeeds {
+    identical(result.trip.value, old trip) and identical(result.tree, old tree)
+  }
+
+  Plan.sharing(Frozen.of(trip), tree)
+}
+
+// The same, for a trip that other plans may share.
+internal fn Plan.sharing(take trip: Frozen<Trip>, take tree: Tree) -> Plan fails Flaw {
   claim succeeds == is_well_formed(trip, tree, trip.start, [])
   claim if succeeds {
     identical(result.trip, old trip) and identical(result.tree, old tree)

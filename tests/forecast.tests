@@ -16,8 +16,8 @@ test "a new chance keeps the tree and changes the prices, even if another way is
 
   var trip = one_gate()
   trip.roads[1].closure = closure
-  expect updated.trip == trip
-  expect plan.trip == one_gate() and prices(plan) == "(70, 65/2)"
+  expect updated.trip.value == trip
+  expect plan.trip.value == one_gate() and prices(plan) == "(70, 65/2)"
 }
 
 test "a number that isn't a road's is refused" {

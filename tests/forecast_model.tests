@@ -81,10 +81,10 @@ fn expect_updated(plan: Plan, road: Int, closure: Chance) -> Plan? {
 
   while without_one_look(scripts, road, closure) is some(fewer) { scripts = fewer }
 
-  var trip = plan.trip
+  var trip: Trip = plan.trip
   trip.roads[road].closure = closure
   updated = plan.with_forecast(road, closure)
-  expect updated.trip == trip and scripts_of(updated.tree) == scripts
+  expect updated.trip.value == trip and scripts_of(updated.tree) == scripts
   expect updated.worst_case <= plan.worst_case
 
   // The prices are those of living through every day of the new forecast with the old plan.

@@ -1,4 +1,5 @@
-import detours { Fraction, Plan, TooManyStates, Trip, UnknownPlace, trade_offs }
+import detours { Chance, Fraction, Plan, TooManyStates, Trip, UnknownPlace, trade_offs }
+import tasks
 import ./cases { alps, eight_stages, no_sure_way, nothing_in_doubt, prices, two_ways_to_mid }
 
 test "the trade-offs go from the safest plan to the one with no ceiling" {
@@ -51,4 +52,34 @@ test "eight stages have 175 trade-offs, however large their costs are" {
     expect scaled[at].worst_case == plan.worst_case * 100_000
     expect scaled[at].expected_cost == plan.expected_cost.mul(Fraction.of(100_000))
   }
+}
+
+test "a plan's trip can be read and planned from, and changing a copy changes no plan" {
+  plans = trade_offs(no_sure_way())
+  plan = plans[0]
+  expect plan.trip.value == no_sure_way() and plan.trip == plans[1].trip
+  expect plan.trip.roads[2].to == "Pass" and plan.trip.penalty == 100
+
+  expect detours.plan(plan.trip).tree == plans[2].tree
+  expect detours.plan_within(plan.trip, 110).tree == plans[1].tree
+  expect trade_offs(plan.trip).map(prices) == plans.map(prices)
+  expect prices(Plan.from_tree(plan.trip, plan.tree)) == prices(plan)
+  expect prices(detours.plan(Trip { ..plan.trip, penalty: 5 })) == "(5, 5)"
+
+  var changed: Trip = plan.trip
+  changed.roads[1].closure = Chance.percent(0)
+  expect prices(detours.plan(changed)) == "(20, 20)"
+  expect plan.with_forecast(1, Chance.percent(0)).trip.value == changed
+  expect plans.all(other => other.trip.value == no_sure_way())
+}
+
+test "tasks can update and plan from plans that share a trip, all at once" {
+  plans = trade_offs(alps())
+  found = tasks.map(plans, plan => {
+    updated = plan.with_forecast(4, Chance.percent(100))
+    (updated.trip.roads[4].closure.times, prices(detours.plan_within(plan.trip, plan.worst_case)))
+  })
+
+  expect found == plans.map(plan => (100, prices(plan)))
+  expect plans.all(plan => plan.trip.value == alps())
 }
