@@ -6,7 +6,7 @@ import system
 import ./check
 import ./fraction { is_less }
 import ./plan as plans
-import ./rules { cost_of }
+import ./rules { cost_of, has_direct_drives }
 import ./search as searches { Found, Search }
 import ./tree
 import ./trip as trips
@@ -66,6 +66,9 @@ pub fn plan(take trip: Trip, max_states: Size = system.no_limit) -> Plan
     }
   }
 
+  // The traveler never comes back to a place without a look in between.
+  claim if succeeds { has_direct_drives(result.trip.roads, result.tree) }
+
   require_places(trip)
   var search = Search(trip, max_states)
   found = search.best_tree(trip, none)
@@ -84,6 +87,8 @@ pub fn plan_within(take trip: Trip, ceiling: Int, max_states: Size = system.no_l
   claim if succeeds {
     identical(result.trip.value, old trip) and is_best_within(result, ceiling)
   }
+
+  claim if succeeds { has_direct_drives(result.trip.roads, result.tree) }
 
   // Whichever roads are closed, the traveler pays no more than the ceiling.
   claim if succeeds {
@@ -117,7 +122,9 @@ pub fn trade_offs(trip: Trip, max_states: Size = system.no_limit) -> List<Plan>
     fails UnknownPlace | TooManyStates {
   claim (fails UnknownPlace) == has_unknown_place(trip)
   claim if succeeds {
-    every plan in result { identical(plan.trip.value, trip) }
+    every plan in result {
+      identical(plan.trip.value, trip) and has_direct_drives(trip.roads, plan.tree)
+    }
   }
 
   claim if succeeds {

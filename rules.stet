@@ -73,6 +73,25 @@ internal spec fn is_well_formed(trip: Trip, tree: Tree, start: Str, seen: [Sight
   }
 }
 
+// No drive, from the start or a look to the next look or the end, visits a place twice.
+internal spec fn has_direct_drives(roads: [Road], tree: Tree) -> Bool {
+  is_direct(roads, tree.route)
+    and if tree.then is :look(look) {
+      has_direct_drives(roads, look.if_open) and has_direct_drives(roads, look.if_closed)
+    }
+}
+
+// Wherever it's driven from, the route never comes back to that place or to one that it has passed.
+internal spec fn is_direct(roads: [Road], route: [Int]) -> Bool {
+  every start: Text {
+    every later in 1..=route.size {
+      if end_of(roads, route[..later], start) is some(here) {
+        every earlier in 0..later { end_of(roads, route[..earlier], start) != here }
+      }
+    }
+  }
+}
+
 internal spec fn seen_open(look: Look) -> Sighting {
   Sighting { road: look.road, is_closed: false }
 }

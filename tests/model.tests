@@ -103,12 +103,15 @@ fn expect_best(trip: Trip) {
   expect_ties_settled(trip, plan.tree, trip.start, known.map(is_closed => is_closed == false))
 }
 
-// Costs alone don't show these two rules: no look has two sides that are the same, and nobody gives
-// up while a way that's known to be open costs no more than the penalty.
+// Costs alone don't show these three rules: no drive visits a place twice, no look has two sides
+// that are the same, and nobody gives up while a way that's known to be open costs no more than the
+// penalty.
 pub fn expect_ties_settled(trip: Trip, tree: Tree, start: Str, is_open: [Bool]) {
-  var here = start
+  var here = start, visited: List<Text> = [start]
   for number in tree.route {
     here = trip.roads[number].leads_from(here) else panic("a plan's roads join up")
+    expect not visited.has(here)
+    visited.push(here)
   }
 
   match tree.then {

@@ -1,8 +1,11 @@
 // A search's plan never comes back to a place without a look in between.
 
-import detours { Chance, Plan, Road, Trip, plan_within }
+import detours { Chance, Plan, Road, Trip, plan_within, trade_offs }
+import random
 import ../samples { arrive, give_up, look }
 import ./cases { prices, road, to_the_lake }
+import ./model { expect_ties_settled }
+import ./trips { rambling_trip, random_trip }
 
 fn free_road_to_farm(take beyond: Road) -> Trip {
   to_the_lake(
@@ -35,4 +38,27 @@ test "a free road is driven out and back for a look that matters" {
   if_open = look([0, 2], 3, arrive([3]), arrive([2, 0, 1]))
   expect plan.tree == look([0], 1, if_open, look([0, 2], 3, arrive([3]), give_up()))
   expect plan.branches.size == 4 and prices(plan) == "(110, 55)"
+}
+
+// Makes about half of the roads free, and tries every kind of search.
+fn expect_no_needless_drives(take trip: Trip, seed: Int) {
+  var rng = random.new(u64(seed) + 2)
+  for edit any_road in trip.roads {
+    if rng.below(2) == 0 { any_road.cost = 0 }
+  }
+
+  is_open = trip.roads.map(any_road => any_road.closure.times == 0)
+  expect_ties_settled(trip, detours.plan(trip).tree, trip.start, is_open)
+  for plan in trade_offs(trip) {
+    expect_ties_settled(trip, plan.tree, trip.start, is_open)
+    expect_ties_settled(trip, plan_within(trip, plan.worst_case).tree, trip.start, is_open)
+  }
+}
+
+test "no search's drive visits a place twice, however many roads are free" {
+  set_time_limit(120s)
+  for seed in 0..500 {
+    expect_no_needless_drives(rambling_trip(seed, 20), seed)
+    expect_no_needless_drives(random_trip(seed, 20, 7), seed)
+  }
 }
