@@ -20,6 +20,7 @@
 9. A plan that I've updated with a new forecast is priced exactly, by the new chance.
 10. An update never raises the worst case, so a ceiling that I've promised still stands.
 11. Side roads never change a search's prices, and never use up my limit on states.
+12. A searched plan never brings me back to a place without a look in between.
 
 ## Other rules
 - A road is seen from any place where it can be entered, so a one-way road only from its entrance.
@@ -32,12 +33,13 @@
   time and memory of a sure one. It stays in the trip under its own number.
 - A road that's always closed is no part of a route, so it can leave others as side roads.
 - A road stays open or closed for the whole trip, in both directions. Looking at it is free.
-- Of plans with the same expected cost, one with the lowest worst case is chosen. There's no third
-  rule for ties, so a plan may drive a road that costs 0 for no gain.
+- Of plans with the same expected cost, one with the lowest worst case is chosen. Other ties aren't
+  settled, beyond rule 12 and the next two lines.
 - If a way that's known to be open costs exactly the penalty, the traveler drives it and doesn't
   give up.
 - A look whose two sides are the same is left out of a search's tree, and of any plan that's
   updated. A hand-written plan keeps it until then.
+- A hand-written plan may visit a place twice in one drive, and an update takes no such drive out.
 - A destination that has roads but can't be reached gets a plan to give up, and isn't an error.
 - Names of places are compared exactly, so "home" isn't "Home".
 - In an outline or a failure's text, a control character or a direction mark in a name is written as

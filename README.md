@@ -108,8 +108,9 @@ return none if they're out of range. The penalty is paid on top of what has been
 | `plan.with_forecast(road, closure)` | The plan, brought up to date for that road's new chance. It fails with `UnknownRoad` if the number isn't one of the trip's roads, and with `DrivenWithoutLooking` as above. Both have the `road`. |
 | `Plan.from_tree(trip, tree)` | A tree of your own, checked and priced. It fails with a `Flaw` if the tree is unsafe, or looks at a road whose state is known. |
 
-The best plan has the lowest expected cost, and then the lowest worst case. Nothing else settles a
-tie, so **a plan may drive a road that costs 0 for no gain.**
+The best plan has the lowest expected cost, and then the lowest worst case. **A search's plan never
+comes back to a place without a look in between,** even by roads that cost 0. Other ties may go
+either way. Hand-written plans and updates keep their drives, even ones that double back.
 
 You can read `plan.trip`'s fields and pass it wherever a `Trip` is expected, as in
 `detours.plan(plan.trip)` or `Trip { ..plan.trip, penalty: 500 }`. But since it's shared:

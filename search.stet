@@ -20,6 +20,7 @@ import ./strategy {
   Game, Price, best_move_is_unbeatable, floor_is_unbeatable, left_of, looking_is_unbeatable,
   sure_cost_is_needed, tighter_is_unbeatable,
 }
+import ./trail { Trail }
 import ./tree { Look, Tree }
 import ./trip { Chance, Trip }
 
@@ -161,7 +162,8 @@ internal fn Search.best_tree(edit self, trip: Trip, ceiling: Int?) -> Found fail
     )
   }
 
-  Found { tree: @tree_from(start, ceiling), expected_cost, worst_case: value.worst }
+  var trail = Trail(@junctions.atlas)
+  Found { tree: @tree_from(start, ceiling, edit trail), expected_cost, worst_case: value.worst }
 }
 
 // allow(may-not-terminate): every second call at the latest has seen one more road.
@@ -421,28 +423,32 @@ fn Search.is_unseen(self, link: Size, known: [Status]) -> Bool {
 
 // Writes out the decisions that follow from a state that has been searched.
 // allow(may-not-terminate): it retraces calls of `value_within` that have returned.
-fn Search.tree_from(self, state: State, budget: Int?) -> Tree {
+fn Search.tree_from(self, state: State, budget: Int?, edit trail: Trail) -> Tree {
   proved require state.known.size == @closures.size
 
-  match @choice_at(state, budget) {
+  var tree = match @choice_at(state, budget) {
     :give_up => Tree { then: :give_up }
     :finish => @finish_from(state)
     :drive_to(to) => {
       ways = @ways_to_stops(state)
       way = ways[to] else panic("a junction that's driven to has a way")
-      var rest = @tree_from(State { at: to, known: copy state.known }, after(budget, way.cost))
+      stop = State { at: to, known: copy state.known }
+      var rest = @tree_from(stop, after(budget, way.cost), edit trail)
       rest.route = @junctions.route_to(to, ways) + rest.route
       rest
     }
     :look(risk) => {
-      if_open = @tree_from(state.having_seen(risk, :open), budget)
-      if_closed = @tree_from(state.having_seen(risk, :closed), budget)
+      if_open = @tree_from(state.having_seen(risk, :open), budget, edit trail)
+      if_closed = @tree_from(state.having_seen(risk, :closed), budget, edit trail)
 
       // A look that changes nothing is left out.
       if if_open == if_closed { return if_open }
-      Tree { then: :look(Look { road: @junctions.risks[risk], if_open, if_closed }) }
+      return Tree { then: :look(Look { road: @junctions.risks[risk], if_open, if_closed }) }
     }
   }
+
+  trail.straighten(@junctions.atlas, state.at, edit tree.route)
+  tree
 }
 
 fn Search.choice_at(self, state: State, budget: Int?) -> Choice {
