@@ -91,8 +91,8 @@ fn branches_from(
       and any branch in result { branch.cost == spent + dearest_cost(trip, tree) }
   }
 
-  here = check_route(trip.roads, tree.route, start, seen)
-  cost = spent + add_costs(trip.roads, tree.route)
+  (here, driven) = check_route(trip.roads, tree.route, start, seen)
+  cost = spent + driven
   match tree.then {
     :arrive => {
       if here != trip.destination { fail Flaw.stops_short(here) }
@@ -125,23 +125,26 @@ fn check_look(roads: [Road], number: Int, here: Str, seen: [Sighting]) fails Fla
   }
 }
 
-// Returns where the route ends.
-fn check_route(roads: [Road], route: [Int], start: Str, seen: [Sighting]) -> Str fails Flaw {
+// Returns where the route ends, and what it costs.
+fn check_route(roads: [Road], route: [Int], start: Str, seen: [Sighting]) -> (Str, Int) fails Flaw {
   claim succeeds
     == (end_of(roads, route, start) is not none
       and every number in route { is_sure(roads, number, seen) })
-  claim if succeeds { end_of(roads, route, start) == result }
+  claim if succeeds {
+    end_of(roads, route, start) == result.0 and route_cost(roads, route) == result.1
+  }
 
-  var here = start
+  var here = start, cost = 0
   for at, number in route {
     invariant end_of(roads, route[..at], start) == here
 
     road = roads.get(number) else fail Flaw.no_such_road(number)
     here = road.leads_from(here) else fail Flaw.out_of_reach(number)
     if not is_known_open(roads, number, seen) { fail Flaw.may_be_closed(number) }
+    cost += road.cost
   }
 
-  here
+  (here, cost)
 }
 
 fn is_known_open(roads: [Road], number: Int, seen: [Sighting]) -> Bool {

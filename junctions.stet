@@ -192,7 +192,9 @@ internal fn Junctions.route_to(self, to: Size, ways: [Way?]) -> List<Int> {
     at = @links[index].from
   }
 
-  links.reversed().flat_map(index => @routes.roads(@links[index].route))
+  var roads = List<Int>()
+  for index in reverse links { @routes.write(@links[index].route, edit roads) }
+  roads
 }
 
 fn is_cheaper(a: (Int, Size), b: (Int, Size)) -> Bool { a.0 < b.0 }

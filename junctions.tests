@@ -7,7 +7,9 @@ data FullLink { from: Size, to: Size, cost: Int, route: List<Int>, risk: Size? =
 fn Junctions.full_links(self) -> List<FullLink> {
   @links.map(link => {
     Link { from, to, cost, route, risk } = link
-    FullLink { from, to, cost, route: @routes.roads(route), risk }
+    var roads = List<Int>()
+    @routes.write(route, edit roads)
+    FullLink { from, to, cost, route: roads, risk }
   })
 }
 

@@ -39,15 +39,13 @@ internal fn Routes.add_path(
   route
 }
 
-// Returns a route's roads, in the order that they're driven.
-internal fn Routes.roads(self, route: Route) -> List<Int> {
+// Adds a route's roads to a list, in the order that they're driven.
+internal fn Routes.write(self, route: Route, edit roads: List<Int>) {
   var parts = List<Route>(), next: Route? = route
   while next is some(part) {
     parts.push(part)
     next = @stretches[part.stretch].after
   }
 
-  var roads = List<Int>()
   for part in reverse parts { roads.extend(@stretches[part.stretch].roads[..part.size]) }
-  roads
 }
