@@ -14,7 +14,7 @@ import ./rules {
   seen_closed, seen_open,
 }
 import ./strategy { Game, Price, Strategy, link_status, with_status }
-import ./tree { Sighting, Tree }
+import ./tree { Look, Sighting, Tree }
 import ./trip { Road, Trip }
 
 // One trip, as roads and as junctions.
@@ -46,21 +46,16 @@ spec fn Imitation.keeps_up(self, leg: Leg, here: Str) -> Bool {
         and (leg.route.is_empty() or not @is_junction(@node(here)))))
 }
 
-// The two calendars differ in length, so this compares counts of days as shares of each.
-spec fn Imitation.game_share(self, count: Int) -> Int { count * days_with(@trip.roads, []) }
-
-spec fn Imitation.trip_share(self, count: Int) -> Int {
-  count * @game.days(@game.closures.map(_ => Status.unseen))
+// The strategy knows what the tree has seen, apart from loops.
+spec fn Imitation.knows(self, known: [Status], seen: [Sighting]) -> Bool {
+  known.size == @junctions.risks.size and every risk, number in @junctions.risks {
+    (if is_in_doubt(@trip.roads, number, seen) { known[risk] == :unseen })
+      and if is_sure(@trip.roads, number, seen) { known[risk] == :open }
+  }
 }
 
-// The strategy knows just what the tree has seen.
-spec fn Imitation.knows(self, known: [Status], seen: [Sighting]) -> Bool {
-  known.size == @junctions.risks.size
-    and @game_share(@game.days(known)) == @trip_share(days_with(@trip.roads, seen))
-    and (every risk, number in @junctions.risks {
-      (if is_in_doubt(@trip.roads, number, seen) { known[risk] == :unseen })
-        and if is_sure(@trip.roads, number, seen) { known[risk] == :open }
-    })
+spec fn Imitation.is_loop(self, number: Int) -> Bool {
+  @junctions.atlas.ends.get(number) is some(ends) and ends.from == ends.to
 }
 
 spec fn Imitation.is_link_of(self, link: Link, number: Int) -> Bool {
@@ -122,6 +117,8 @@ spec fn Imitation.of(
   if leg.start == destination { return :arrive }
   if tree.route.get(done) is some(number) {
     next = far_end(@trip.roads, number, here) else return :give_up
+    if @is_loop(number) { return @of(tree, done + 1, next, leg, known) }
+
     longer = Leg { start: leg.start, route: leg.route + [number] }
     if not @is_junction(@node(next)) { return @of(tree, done + 1, next, longer, known) }
 
@@ -130,13 +127,22 @@ spec fn Imitation.of(
   }
 
   :look(look) = tree.then else return :give_up
+
+  // Looking at a loop is like tossing a coin, so it's no worse always to take the cheaper side.
+  if @is_loop(look.road) {
+    heads = @of(look.if_open, 0, here, leg, known)
+    tails = @of(look.if_closed, 0, here, leg, known)
+    return if @game.total(heads, known) <= @game.total(tails, known) { heads } else { tails }
+  }
+
   link = @link_to_see(here, look.road) else return :give_up
   if_open = @of(look.if_open, 0, here, leg, with_status(known, link, :open))
   if_closed = @of(look.if_closed, 0, here, leg, with_status(known, link, :closed))
   :look(link, if_open, if_closed)
 }
 
-// The strategy can be followed, and it costs no more than the tree does with `extra` added.
+// The strategy can be followed, and it costs no more than the tree does with `extra` added. The two
+// count different days, so this compares what each costs per day.
 spec fn Imitation.matches(
   self,
   strategy: Strategy,
@@ -146,18 +152,20 @@ spec fn Imitation.matches(
   seen: [Sighting],
   extra: Int,
 ) -> Bool {
+  days = days_with(@trip.roads, seen)
   @game.allows(strategy, at, known)
     and @game.worst(strategy, known) <= extra + dearest_cost(@trip, tree)
-    and @game_share(@game.total(strategy, known))
-      <= @trip_share(extra * days_with(@trip.roads, seen) + total_cost(@trip, tree, seen))
+    and @game.total(strategy, known) * days
+      <= (extra * days + total_cost(@trip, tree, seen)) * @game.days(known)
 }
 
-// An uncertain road can only be entered at a junction, where it's a link.
+// An uncertain road that isn't a loop can only be entered at a junction, where it's a link.
 proof fn risk_has_link(imitation: Imitation, leg: Leg, here: Str, number: Int) {
   spec roads = imitation.trip.roads
 
   require imitation.is_valid(), imitation.keeps_up(leg, here), leg.start != destination
   require is_in_doubt(roads, number, []), far_end(roads, number, here) is not none
+  require not imitation.is_loop(number)
 
   claim leg.route.is_empty() and leg.start == imitation.node(here)
   claim far_end(roads, number, here) is some(next)
@@ -170,7 +178,7 @@ proof fn risk_has_link(imitation: Imitation, leg: Leg, here: Str, number: Int) {
     }
 }
 
-// The road either makes the leg longer, or ends it where a link leads.
+// A loop leaves the leg as it is. Any other road makes it longer, or ends it where a link leads.
 proof fn drive_is_imitated(
   imitation: Imitation,
   leg: Leg,
@@ -188,12 +196,15 @@ proof fn drive_is_imitated(
     every sighting in seen { is_in_doubt(roads, sighting.road, []) }
   require is_sure(roads, number, seen), far_end(roads, number, here) == next
 
-  claim if not imitation.is_junction(imitation.node(next)) {
+  claim if imitation.is_loop(number) {
+    imitation.keeps_up(leg, next)
+  } else if not imitation.is_junction(imitation.node(next)) {
     imitation.keeps_up(longer, next)
   } else {
     imitation.can_end_leg(longer, next, known)
   }
 
+  if imitation.is_loop(number) { return }
   if is_sure(roads, number, []) {
     unfold covers_legs(
       imitation.trip, imitation.junctions.atlas, imitation.junctions.links, leg.start,
@@ -215,6 +226,11 @@ proof fn sighting_is_imitated(
   require imitation.is_link_of(link, next.road), is_in_doubt(imitation.trip.roads, next.road, seen)
   claim link_status(link, known) == :unseen
   claim imitation.knows(with_status(known, link, status_seen(next)), seen + [next])
+
+  // Both keep the same share of their days.
+  spec after = with_status(known, link, status_seen(next))
+  claim imitation.game.days(after) * days_with(imitation.trip.roads, seen)
+    == days_with(imitation.trip.roads, seen + [next]) * imitation.game.days(known)
 
   sighting_shares_days(imitation.trip.roads, seen, next)
   if link.risk is some(risk) {
@@ -248,7 +264,7 @@ proof fn leg_is_imitated(
   spec trip = imitation.trip
   spec driven = route_cost(trip.roads, leg.route)
 
-  require imitation.game.penalty == trip.penalty, imitation.knows(known, seen)
+  require imitation.game.penalty == trip.penalty
   require imitation.can_end_leg(leg, end, known), paid <= route_cost(trip.roads, tree.route)
   require imitation.matches(rest, imitation.node(end), known, tree, seen, -paid)
 
@@ -262,27 +278,123 @@ proof fn leg_is_imitated(
   )
 
   costs_its_route(trip, tree, seen)
-  cheaper_has_less_share(imitation, trip.penalty, driven, known, seen)
-  if imitation.link_to_drive(leg, end, known) is some(link) {
-    cheaper_has_less_share(imitation, link.cost, driven, known, seen)
-  }
 }
 
-proof fn cheaper_has_less_share(
+// If each side of a look at a loop is imitated, the cheaper of the two does for the whole.
+proof fn toss_is_imitated(
   imitation: Imitation,
-  low: Int,
-  high: Int,
+  tree: Tree,
+  look: Look,
+  heads: Strategy,
+  tails: Strategy,
+  at: Int,
   known: [Status],
   seen: [Sighting],
+  extra: Int,
 ) {
-  spec game_days = imitation.game.days(known)
-  spec trip_days = days_with(imitation.trip.roads, seen)
+  spec roads = imitation.trip.roads
+  spec paid = extra + route_cost(roads, tree.route)
 
-  require imitation.game_share(game_days) == imitation.trip_share(trip_days)
+  require tree.then is :look(its) and its == look, is_in_doubt(roads, look.road, seen)
+  require imitation.matches(heads, at, known, look.if_open, seen + [seen_open(look)], paid)
+  require imitation.matches(tails, at, known, look.if_closed, seen + [seen_closed(look)], paid)
 
-  claim if low <= high {
-    imitation.game_share(low * game_days) <= imitation.trip_share(high * trip_days)
+  claim if imitation.game.total(heads, known) <= imitation.game.total(tails, known) {
+    imitation.matches(heads, at, known, tree, seen, extra)
+  } else {
+    imitation.matches(tails, at, known, tree, seen, extra)
   }
+
+  look_splits_days(roads, seen, look.road)
+
+  spec (open, closed) = (seen + [seen_open(look)], seen + [seen_closed(look)])
+  spec cheaper = min(imitation.game.total(heads, known), imitation.game.total(tails, known))
+  prove cheaper * days_with(roads, open)
+    <= imitation.game.total(heads, known) * days_with(roads, open)
+  prove cheaper * days_with(roads, closed)
+    <= imitation.game.total(tails, known) * days_with(roads, closed)
+  prove cheaper * days_with(roads, seen)
+    <= (
+      paid * days_with(roads, seen) + total_cost(imitation.trip, look.if_open, open)
+        + total_cost(imitation.trip, look.if_closed, closed)
+    ) * imitation.game.days(known)
+}
+
+// The two sides of any other look share the days between them, in the tree as in its imitation.
+proof fn look_is_imitated(
+  imitation: Imitation,
+  tree: Tree,
+  look: Look,
+  link: Link,
+  if_open: Strategy,
+  if_closed: Strategy,
+  known: [Status],
+  seen: [Sighting],
+  extra: Int,
+) {
+  spec roads = imitation.trip.roads
+  spec paid = extra + route_cost(roads, tree.route)
+  spec open = with_status(known, link, :open)
+  spec closed = with_status(known, link, :closed)
+
+  require imitation.is_valid(), imitation.knows(known, seen)
+  require tree.then is :look(its) and its == look, is_in_doubt(roads, look.road, seen)
+  require imitation.game.links.has(link), imitation.is_link_of(link, look.road)
+  require imitation.matches(if_open, link.from, open, look.if_open, seen + [seen_open(look)], paid)
+  require imitation.matches(
+    if_closed,
+    link.from,
+    closed,
+    look.if_closed,
+    seen + [seen_closed(look)],
+    paid,
+  )
+
+  claim imitation.matches(:look(link, if_open, if_closed), link.from, known, tree, seen, extra)
+
+  look_splits_days(roads, seen, look.road)
+  sighting_is_imitated(imitation, link, seen_open(look), known, seen)
+  sighting_is_imitated(imitation, link, seen_closed(look), known, seen)
+
+  spec game = imitation.game
+  spec (after_open, after_closed) = (seen + [seen_open(look)], seen + [seen_closed(look)])
+  spec days = days_with(roads, seen)
+  spec open_total =
+    paid * days_with(roads, after_open) + total_cost(imitation.trip, look.if_open, after_open)
+  spec closed_total =
+    paid * days_with(roads, after_closed) + total_cost(imitation.trip, look.if_closed, after_closed)
+  rescale(
+    game.total(if_open, open),
+    open_total,
+    game.days(open),
+    days_with(roads, after_open),
+    game.days(known),
+    days,
+  )
+  rescale(
+    game.total(if_closed, closed),
+    closed_total,
+    game.days(closed),
+    days_with(roads, after_closed),
+    game.days(known),
+    days,
+  )
+
+  prove game.total(:look(link, if_open, if_closed), known)
+    == game.total(if_open, open) + game.total(if_closed, closed)
+  prove extra * days + total_cost(imitation.trip, tree, seen) == open_total + closed_total
+  prove (game.total(if_open, open) + game.total(if_closed, closed)) * days
+    <= (open_total + closed_total) * game.days(known)
+}
+
+// If a is at most b per day, out of a_days and b_days, it's also so out of days in that proportion.
+proof fn rescale(a: Int, b: Int, a_days: Int, b_days: Int, all_a_days: Int, all_b_days: Int) {
+  require a * b_days <= b * a_days, a_days * all_b_days == b_days * all_a_days
+  require a_days > 0, all_a_days >= 0
+  claim a * all_b_days <= b * all_a_days
+
+  prove a * b_days * all_a_days <= b * a_days * all_a_days
+  prove a * all_b_days * a_days <= b * all_a_days * a_days
 }
 
 // If a route joins up, so does its beginning.
@@ -332,7 +444,9 @@ proof fn tree_is_imitated(
       drive_is_imitated(imitation, leg, here, number, next, known, seen)
       longer = Leg { start: leg.start, route: leg.route + [number] }
       paid = route_cost(trip.roads, tree.route[..done + 1])
-      if imitation.is_junction(imitation.node(next)) {
+      if imitation.is_loop(number) {
+        tree_is_imitated(imitation, tree, start, done + 1, next, leg, known, seen)
+      } else if imitation.is_junction(imitation.node(next)) {
         fresh = Leg { start: imitation.node(next), route: [] }
         rest = imitation.of(tree, done + 1, next, fresh, known)
         tree_is_imitated(imitation, tree, start, done + 1, next, fresh, known, seen)
@@ -342,33 +456,27 @@ proof fn tree_is_imitated(
       }
     }
   } else if tree.then is :look(look) {
-    risk_has_link(imitation, leg, here, look.road)
+    (open, closed) = (seen + [seen_open(look)], seen + [seen_closed(look)])
+    if imitation.is_loop(look.road) {
+      tree_is_imitated(imitation, look.if_open, here, 0, here, leg, known, open)
+      tree_is_imitated(imitation, look.if_closed, here, 0, here, leg, known, closed)
+      heads = imitation.of(look.if_open, 0, here, leg, known)
+      tails = imitation.of(look.if_closed, 0, here, leg, known)
+      toss_is_imitated(imitation, tree, look, heads, tails, leg.start, known, seen, extra)
+      return
+    }
 
-    // The two sides share the days between them, in the tree as in its imitation.
-    look_splits_days(trip.roads, seen, look.road)
+    risk_has_link(imitation, leg, here, look.road)
     if imitation.link_to_see(here, look.road) is some(link) {
       sighting_is_imitated(imitation, link, seen_open(look), known, seen)
       sighting_is_imitated(imitation, link, seen_closed(look), known, seen)
-      tree_is_imitated(
-        imitation,
-        look.if_open,
-        here,
-        0,
-        here,
-        leg,
-        with_status(known, link, :open),
-        seen + [seen_open(look)],
-      )
-      tree_is_imitated(
-        imitation,
-        look.if_closed,
-        here,
-        0,
-        here,
-        leg,
-        with_status(known, link, :closed),
-        seen + [seen_closed(look)],
-      )
+      (known_open, known_closed) =
+        (with_status(known, link, :open), with_status(known, link, :closed))
+      tree_is_imitated(imitation, look.if_open, here, 0, here, leg, known_open, open)
+      tree_is_imitated(imitation, look.if_closed, here, 0, here, leg, known_closed, closed)
+      if_open = imitation.of(look.if_open, 0, here, leg, known_open)
+      if_closed = imitation.of(look.if_closed, 0, here, leg, known_closed)
+      look_is_imitated(imitation, tree, look, link, if_open, if_closed, known, seen, extra)
     }
   }
 }
