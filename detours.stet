@@ -155,7 +155,10 @@ pub fn trade_offs(trip: Trip, max_states: Size = system.no_limit) -> List<Plan>
   var plans: List<Plan> = [checked(shared_trip, search.best_tree(trip, none))]
   while plans[plans.size - 1].worst_case > lowest_worst_case {
     // Each plan is the best of those that are safer than the one before, so none lies between them.
-    invariant every plan in plans { identical(plan.trip.value, trip) }
+    invariant every plan in plans {
+      identical(plan.trip.value, trip) and has_direct_drives(trip.roads, plan.tree)
+    }
+
     invariant is_best_within(plans[0], Int.max_value())
     invariant every at in 1..plans.size {
       is_best_within(plans[at], plans[at - 1].worst_case - 1)
@@ -180,6 +183,8 @@ fn best_within(edit search: Search, take trip: Frozen<Trip>, ceiling: Int) -> Pl
   claim if succeeds {
     identical(result.trip, old trip) and is_best_within(result, ceiling)
   }
+
+  claim if succeeds { has_direct_drives(result.trip.roads, result.tree) }
 
   found = search.best_tree(trip, ceiling)
   if found.worst_case > ceiling { panic("the search went over the ceiling") }

@@ -15,7 +15,7 @@ import ./days { Status, is_lower_bound }
 import ./fraction { Fraction, divide_exactly, reduced }
 import ./imitation { Imitation, no_tree_is_better, no_tree_is_within }
 import ./junctions { Junctions, Link, Way, is_within }
-import ./rules { dearest_cost, fits, is_well_formed }
+import ./rules { dearest_cost, fits, has_direct_drives, is_well_formed }
 import ./strategy {
   Game, Price, best_move_is_unbeatable, floor_is_unbeatable, left_of, looking_is_unbeatable,
   sure_cost_is_needed, tighter_is_unbeatable,
@@ -133,6 +133,8 @@ internal fn Search.safest_tree(self, trip: Trip) -> Found {
 // with the lowest worst case. The safest tree has to be within it.
 internal fn Search.best_tree(edit self, trip: Trip, ceiling: Int?) -> Found fails TooManyStates {
   proved require @is_for(trip)
+
+  claim if succeeds { has_direct_drives(trip.roads, result.tree) }
 
   // No tree is better than those costs. It's left to the caller to check that this one meets them.
   claim if succeeds {
@@ -425,6 +427,9 @@ fn Search.is_unseen(self, link: Size, known: [Status]) -> Bool {
 // allow(may-not-terminate): it retraces calls of `value_within` that have returned.
 fn Search.tree_from(self, state: State, budget: Int?, edit trail: Trail) -> Tree {
   proved require state.known.size == @closures.size
+  claim every trip: Trip {
+    if @junctions.atlas.is_of(trip) { has_direct_drives(trip.roads, result) }
+  }
 
   var tree = match @choice_at(state, budget) {
     :give_up => Tree { then: :give_up }
