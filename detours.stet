@@ -165,8 +165,6 @@ pub fn trade_offs(trip: Trip, max_states: Size = system.no_limit) -> List<Plan>
         and is_traded_for(plans[at], plans[at - 1])
     }
 
-    invariant is_best_within(plans[plans.size - 1], plans[plans.size - 1].worst_case)
-
     safer = best_within(edit search, shared_trip, plans[plans.size - 1].worst_case - 1)
     search.count_states(safer.branches.size)
     plans.push(safer)

@@ -209,8 +209,6 @@ proof fn drive_is_imitated(
     unfold covers_legs(
       imitation.trip, imitation.junctions.atlas, imitation.junctions.links, leg.start,
     )
-  } else {
-    risk_has_link(imitation, leg, here, number)
   }
 }
 
@@ -309,10 +307,16 @@ proof fn toss_is_imitated(
 
   spec (open, closed) = (seen + [seen_open(look)], seen + [seen_closed(look)])
   spec cheaper = min(imitation.game.total(heads, known), imitation.game.total(tails, known))
+
+  // The cheaper side does for the open days,
   prove cheaper * days_with(roads, open)
     <= imitation.game.total(heads, known) * days_with(roads, open)
+
+  // and for the closed ones,
   prove cheaper * days_with(roads, closed)
     <= imitation.game.total(tails, known) * days_with(roads, closed)
+
+  // and so for all of them.
   prove cheaper * days_with(roads, seen)
     <= (
       paid * days_with(roads, seen) + total_cost(imitation.trip, look.if_open, open)
@@ -380,21 +384,14 @@ proof fn look_is_imitated(
     days,
   )
 
-  prove game.total(:look(link, if_open, if_closed), known)
-    == game.total(if_open, open) + game.total(if_closed, closed)
   prove extra * days + total_cost(imitation.trip, tree, seen) == open_total + closed_total
-  prove (game.total(if_open, open) + game.total(if_closed, closed)) * days
-    <= (open_total + closed_total) * game.days(known)
 }
 
-// If a is at most b per day, out of a_days and b_days, it's also so out of days in that proportion.
+// If a / a_days is at most b / b_days, that stays so when both counts grow in proportion.
 proof fn rescale(a: Int, b: Int, a_days: Int, b_days: Int, all_a_days: Int, all_b_days: Int) {
   require a * b_days <= b * a_days, a_days * all_b_days == b_days * all_a_days
   require a_days > 0, all_a_days >= 0
   claim a * all_b_days <= b * all_a_days
-
-  prove a * b_days * all_a_days <= b * a_days * all_a_days
-  prove a * all_b_days * a_days <= b * all_a_days * a_days
 }
 
 // If a route joins up, so does its beginning.
@@ -468,8 +465,6 @@ proof fn tree_is_imitated(
 
     risk_has_link(imitation, leg, here, look.road)
     if imitation.link_to_see(here, look.road) is some(link) {
-      sighting_is_imitated(imitation, link, seen_open(look), known, seen)
-      sighting_is_imitated(imitation, link, seen_closed(look), known, seen)
       (known_open, known_closed) =
         (with_status(known, link, :open), with_status(known, link, :closed))
       tree_is_imitated(imitation, look.if_open, here, 0, here, leg, known_open, open)
@@ -503,7 +498,6 @@ internal proof fn no_tree_is_better(
   leg = Leg { start: imitation.node(trip.start), route: [] }
   tree_is_imitated(imitation, tree, trip.start, 0, trip.start, leg, known, [])
   prove game.costs_at_least(imitation.of(tree, 0, trip.start, leg, known), known, price)
-  prove is_lower_bound(Ratio { top: price.expected, bottom: game.scale }, price.worst, trip, tree)
 }
 
 // If a tree were within the ceiling, its imitation would be too.

@@ -5,7 +5,7 @@ import graph
 import ./atlas { Atlas, Ends, destination }
 import ./legs {
   Leg, are_cheapest, covers_legs, covers_risks, exit_node, has_edges, has_sure_link, is_relaxed,
-  leg_end, leg_is_no_shortcut, more_links_cover_legs,
+  leg_end, leg_is_no_shortcut,
 }
 import ./routes { Route, Routes }
 import ./rules { is_in_doubt, route_cost }
@@ -86,14 +86,10 @@ internal fn Junctions.of(trip: Trip) -> Junctions {
   sure = sure_links(trip, atlas, edit routes)
   prove every from in destination + 1..atlas.junction_count {
     covers_legs(trip, atlas, links + sure, from)
-  } by {
-    more_links_cover_legs(trip, atlas, sure, links + sure, from)
   }
 
   links.append(sure)
   for index, link in links {
-    invariant are_listed(all, links[..index])
-
     all[link.from].exits.push(index)
     all[link.to].entries.push(index)
   }

@@ -51,17 +51,6 @@ internal spec fn covers_legs(trip: Trip, atlas: Atlas, links: [Link], from: Int)
   }
 }
 
-internal proof fn more_links_cover_legs(
-  trip: Trip,
-  atlas: Atlas,
-  links: [Link],
-  more: [Link],
-  from: Int,
-) {
-  require covers_legs(trip, atlas, links, from), every link in links { more.has(link) }
-  claim covers_legs(trip, atlas, more, from)
-}
-
 // The road is a link from one junction to the other, if the trip goes on.
 internal spec fn covers_risk(
   links: [Link],

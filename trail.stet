@@ -24,6 +24,7 @@ internal fn Trail.straighten(edit self, atlas: Atlas, start: Size, edit route: L
   @nodes[0] = start
   @positions[start] = 0
   for at in 0..route.size {
+    // The roads that are kept join the listed nodes, which differ since each has its own position.
     invariant kept <= at and kept < @nodes.size and @nodes[kept] == here
     invariant every step in 0..=kept { @positions.get(@nodes[step]) == step }
     invariant every step in 0..kept { joins(atlas, route[step], @nodes[step], @nodes[step + 1]) }
@@ -41,7 +42,6 @@ internal fn Trail.straighten(edit self, atlas: Atlas, start: Size, edit route: L
   }
 
   route.truncate(kept)
-  prove is_path(atlas, route, @nodes)
   prove every trip: Trip {
     if atlas.is_of(trip) { is_direct(trip.roads, route) }
   } by {
@@ -76,22 +76,6 @@ spec fn is_along(nodes: [Size], size: Int, from: Int, to: Int) -> Bool {
     or (size == 1 and nodes.get(1) == from and nodes.get(0) == to)
 }
 
-proof fn path_is_followed(
-  trip: Trip,
-  atlas: Atlas,
-  route: [Int],
-  nodes: [Size],
-  start: Str,
-  size: Int,
-) {
-  require atlas.is_of(trip), is_path(atlas, route, nodes), 1 <= size <= route.size
-  claim if end_of(trip.roads, route[..size], start) is some(here) {
-    is_along(nodes, size, atlas.node(start), atlas.node(here))
-  }
-
-  if size > 1 { path_is_followed(trip, atlas, route, nodes, start, size - 1) }
-}
-
 // Places that have different nodes are different places.
 proof fn path_is_direct(trip: Trip, atlas: Atlas, route: [Int], nodes: [Size]) {
   require atlas.is_of(trip), is_path(atlas, route, nodes)
@@ -103,7 +87,5 @@ proof fn path_is_direct(trip: Trip, atlas: Atlas, route: [Int], nodes: [Size]) {
         is_along(nodes, size, atlas.node(start), atlas.node(here))
       }
     }
-  } by {
-    path_is_followed(trip, atlas, route, nodes, start, size)
   }
 }
