@@ -10,6 +10,9 @@
 //     farms     one pass, and uncertain dead ends at the start, none of which matters
 //     banks     a river with uncertain bridges, and a road between any two places on a bank
 //     doubling  stages with a gate to try, each twice as long as the last, so trade-offs abound
+//     town      one pass, a sure road, and a town behind the start, whose streets are all side roads
+//     suburb    the same, but the town has a second way out, which is too long to be of use
+//     region    eight doubling stages, and COUNT sure roads that no plan touches
 
 import detours { Chance, Plan, Road, Trip }
 import random
@@ -125,6 +128,38 @@ fn doubling(count: Int) -> Trip {
   Trip { roads, start: "0", destination: "{count}", penalty: 1_000_000 }
 }
 
+fn town(count: Int) -> Trip {
+  var roads: List<Road> = [
+    sure("start", "gate", 60_000),
+    Road { ..sure("gate", "end", 20_000), closure: Chance.percent(5) },
+    sure("start", "end", 200_000),
+    sure("start", "0,0", 10_000),
+  ]
+
+  for x in 0..=count {
+    for y in 0..12 {
+      cost = 200 + (137 * x + 59 * y * y) % 400
+      closure = Chance.percent(if x < count and y == 5 * x % 12 { 30 } else { 0 })
+      roads.push(Road { ..sure("{x},{y}", "{x + 1},{y}", cost), closure })
+      roads.push(sure("{x},{y}", "{x},{y + 1}", 800 - cost))
+    }
+  }
+
+  Trip { roads, start: "start", destination: "end", penalty: 1_000_000 }
+}
+
+fn suburb(count: Int) -> Trip {
+  var trip = town(count)
+  trip.roads.push(sure("{count},11", "end", 500_000))
+  trip
+}
+
+fn region(count: Int) -> Trip {
+  var trip = doubling(8)
+  for at in 0..count { trip.roads.push(sure("far {at}", "far {at + 1}", 7)) }
+  trip
+}
+
 fn sure(from: Str, to: Str, cost: Int) -> Road { Road { from, to, cost: u32(cost) } }
 
 fn uncertain(from: Str, to: Str, cost: Int, edit rng: random.Rng) -> Road {
@@ -142,7 +177,7 @@ fn timed_update(plan: Plan, road: Int, closure: Chance) -> Plan {
 }
 
 fn usage() -> u8 {
-  shapes = "grid|passes|stages|tangle|bridges|farms|banks|doubling"
+  shapes = "grid|passes|stages|tangle|bridges|farms|banks|doubling|town|suburb|region"
   Log.line("usage: bench {shapes} COUNT [CEILING|trade-offs|ROAD PERCENT]")
   2
 }
@@ -163,6 +198,9 @@ fn main() -> u8 {
     "farms" => farms(count, edit rng)
     "banks" => banks(count, edit rng)
     "doubling" => doubling(count)
+    "town" => town(count)
+    "suburb" => suburb(count)
+    "region" => region(count)
     else => return usage()
   }
 

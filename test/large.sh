@@ -37,6 +37,11 @@ check_request doubling 10 trade-offs "726 from expected 51150.000000, worst 5115
 check_request banks 8 trade-offs "60 from expected 1000000.000000, worst 1000000"
 check_request grid 12 trade-offs "10 from expected 30355.000000, worst 30355"
 
+# Roads that can't help. The owner gave these answers, for fewer side roads.
+check_request town 20000 300000 "1 from expected 200000.000000, worst 200000"
+check_request town 20000 trade-offs "2 from expected 200000.000000, worst 200000"
+check_request region 200000 trade-offs "175 from expected 12750.000000, worst 12750"
+
 # A new forecast for the last stage's shortcut. The owner allows ten seconds for an update this
 # large, and here that includes the search.
 answer=$(timeout 10 "$work/bench" stages 16 31 0)
