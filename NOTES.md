@@ -1,10 +1,7 @@
 # Notes
 
 ## Open questions about the spec
-- What should a new forecast do to a plan that drives the road without looking, because its chance
-  was 0? The ticket says that any plan can be updated. But the old instructions could now send the
-  driver down a closed road, against rule 2, and adding a look would change them and could raise the
-  worst case, against rule 10. So that one update is refused, and the driver needs a new plan.
+None.
 
 ## Rules that must always hold
 1. The plan never depends on whether a road is closed until I've stood where I can see it.
