@@ -24,7 +24,8 @@ None.
 - The penalty is on top of what has been driven, and the traveler may give up anywhere.
 - Chances of 0 and 1 are known from the start. Such a road is never looked at, and a case that can't
   happen doesn't count toward the worst case.
-- "A few" uncertain roads is about ten. More aren't refused, and a plan is always exactly the best.
+- "A few" uncertain roads is about ten, not counting side roads. More aren't refused, and a plan is
+  always exactly the best.
 - A side road is one that no route from the start to the destination can use without passing some
   place twice, even with all roads open and two-way. In any search, an uncertain one takes about the
   time and memory of a sure one. It stays in the trip under its own number.

@@ -123,17 +123,24 @@ You can read `plan.trip`'s fields and pass it wherever a `Trip` is expected, as 
 | Work out a plan at build time | A `const` for its tree, and `Plan.from_tree` at run time | A `const` for the plan |
 
 ## How large a map can be
-Each uncertain road can triple the search and double the tree. About 10 are comfortable, and beyond
-that it depends on the map's shape. A road that's too far out of the way to help costs little, but
-one that's seen along the way can double the search even if it's a dead end. These times are from
+**Side roads are cheap, however many are uncertain.** A road is a *side road* if every route from
+the start to the destination that uses it passes some place twice, even with all roads open and
+two-way, or if no route reaches it. That covers dead ends, a town with one way out, and whatever
+lies beyond the destination. A road is just as cheap if it would be a side road without the roads
+that are always closed. In all three searches, side roads change no prices and add no states, and
+uncertain ones take about the time and memory of sure ones. They stay in the trip under their own
+numbers, so you can still report them closed, update them, or drive them in a hand-written plan.
+
+Any other uncertain road can triple the search and double the tree, **even if it can't help.** About
+10 are comfortable, and beyond that it depends on the map's shape. These times are from
 bench/main.stet:
 
 | Map | Uncertain roads | Branches | Time | Memory |
 |-|-:|-:|-:|-:|
-| A grid of 500,000 roads | 12 | 12 | 1.3 s | 120 MB |
+| A grid of 500,000 roads | 12 | 12 | 1.1 s | 110 MB |
 | A row of passes | 40 | 81 | 2 ms | 2 MB |
 | A river with 12 bridges, and then a pass | 13 | 25 | 20 s | 980 MB |
-| One pass, and 20 dead ends at the start | 21 | 2 | 6 s | 830 MB |
+| One pass, and half a million dead ends at the start | 500,000 | 2 | 0.1 s | 120 MB |
 | Seven places, all joined by uncertain roads | 21 | 61,514 | 3.5 s | 420 MB |
 | A line of stages, each with a shortcut | 20 | 1,048,576 | 12 s | 670 MB |
 
@@ -141,17 +148,27 @@ Ordinary roads don't add states, but each branch holds its own copy of the last 
 drives. So 32,768 branches that all end with the same 10,000 roads take 2.5 GB.
 
 The other two requests begin by finding the plan with no ceiling, so they're no quicker than it.
-Their time and memory depend on the map's shape, and not on how large the costs or the ceiling are.
-Here the ceiling is one from the middle of the trade-offs:
+**A ceiling can be far slower than no ceiling,** and so can the trade-offs. A ceiling rules out the
+good gamble that let the search skip the rest. Take a town behind the start, whose second way out is
+too long to be of use. Its streets aren't side roads, and with 11 of them uncertain, `plan` takes
+0.4 ms, but `plan_within` takes **3 minutes and 2.4 GB** to choose the one sure road. The same goes
+for a town whose second way is one-way, even inward. If you know that such a road is of no use,
+give it a chance of 1.
+
+Time and memory depend on the map's shape, and not on how large the costs or the ceiling are. Here
+the ceiling is one from the middle of the trade-offs:
 
 | Map | Uncertain roads | `plan` | `plan_within` | `trade_offs` | Trade-offs | Their memory |
 |-|-:|-:|-:|-:|-:|-:|
-| A grid of 500,000 roads | 12 | 1.3 s | 1.3 s | 1.7 s | 10 | 550 MB |
+| A grid of 500,000 roads | 12 | 1.1 s | 1.1 s | 1.1 s | 10 | 120 MB |
 | A row of passes | 40 | 2 ms | 2 ms | 20 ms | 51 | under 15 MB |
 | A river with 9 bridges, and then a pass | 10 | 0.4 s | 0.4 s | 0.4 s | 17 | 32 MB |
 | A river whose banks are webs of roads | 10 | 1.3 s | 3.6 s | 13 s | 109 | 280 MB |
+| A pass, and a town with one way out | 20,001 | 70 ms | 70 ms | 80 ms | 2 | 110 MB |
+| A pass, and a town with two ways out | 10 | 0.3 ms | 7 s | 7 s | 2 | 150 MB |
 | Stages that double in length | 8 | 2 ms | 5 ms | 0.1 s | 175 | under 15 MB |
-| The same | 10 | 12 ms | 50 ms | 1 s | 726 | 160 MB |
+| The same, and 200,000 unused roads | 8 | 20 ms | 20 ms | 0.1 s | 175 | 55 MB |
+| Stages that double in length | 10 | 12 ms | 50 ms | 1 s | 726 | 160 MB |
 | The same | 12 | 43 ms | 0.2 s | 27 s | 2,973 | 2.6 GB |
 
 Each trade-off is a whole plan, with its own tree and branches, but they all share one trip. An
@@ -160,9 +177,9 @@ branches, and 2 s for a million.
 
 There's no limit by default. `detours.plan(trip, max_states: 100_000)` fails with `TooManyStates`
 once it has tried that many pairs of a place and what's been seen. That doesn't bound memory by
-itself. Preparing the map grows with the uncertain roads times all the roads, each state with the
-uncertain roads, and the tree with the states times the length of a route. So if trips come from
-strangers, limit both the number of roads and how many are uncertain.
+itself. Side roads aside, preparing the map grows with the uncertain roads times all the roads, each
+state with the uncertain roads, and the tree with the states times the length of a route. So if
+trips come from strangers, limit both the number of roads and how many are uncertain.
 
 `plan_within` and `trade_offs` take `max_states` too, and it covers the whole call. A state counts
 again each time that it's searched with less of the ceiling left than its best plan needs. In
@@ -192,7 +209,8 @@ on a check that runs on every call, as "Where the proofs stop" explains.
   close or were seen open, it looks only at an uncertain road that's in front of the traveler and
   hasn't been seen, and it arrives only at the destination.
 - If `detours.plan` returns a plan, **no other plan for that trip has a lower expected cost**, or
-  the same one with a lower worst case. That covers every tree that `Plan.from_tree` accepts.
+  the same one with a lower worst case. That covers every tree that `Plan.from_tree` accepts,
+  even one that drives side roads or looks at them.
 - If `plan_within` returns a plan, **it never costs more than the ceiling**, whichever roads are
   closed. **No plan within the ceiling has a lower expected cost**, or the same one with a lower
   worst case.
@@ -202,6 +220,8 @@ on a check that runs on every call, as "Where the proofs stop" explains.
   case and a strictly lower expected cost than the one before. No plan has a lower worst case than
   the first. **None is missing:** under any ceiling, no plan is better than the last entry that's
   within it. So no plan at all is better than the last.
+- In a plan from any of those three, **no drive visits a place twice,** from the start or a look to
+  the next look or the end.
 - `plan`, `plan_within` and `trade_offs` fail with `UnknownPlace` if and only if no road touches the
   start or the destination, and those are different places.
 - If `with_forecast` returns a plan, its trip differs only in that road's chance, which is the new
@@ -215,12 +235,16 @@ on a check that runs on every call, as "Where the proofs stop" explains.
   down that road while it's closed. Both failures have that number.
 
 ### Where the proofs stop
-The costs that the search works out are proved to be ones that no tree can beat. Writing out its
-tree isn't proved, so these things are **checked on every call**, for each plan: that the tree is
-safe, by `Plan.from_tree`, that it has exactly those costs, and that it's within any ceiling. The
-lowest worst case is checked in the same way, against a tree that has it. A request would panic
-sooner than return an unsafe plan, a dearer one or one that's over its ceiling. The divisions that
-reduce a fraction or weigh a look are also checked as they run.
+The costs that the search works out are proved to be ones that no tree can beat. Of the tree that it
+writes out, only that no drive visits a place twice is proved. So these things are **checked on
+every call**, for each plan: that the tree is safe, as `Plan.from_tree` does, that it has exactly
+those costs, and that it's within any ceiling. The lowest worst case is checked in the same way,
+against a tree that has it. A request would panic sooner than return an unsafe plan, a dearer one or
+one that's over its ceiling. The divisions that reduce a fraction or weigh a look are also checked
+as they run.
+
+Finding the side roads is only tested. The proofs hold whichever roads are taken for side roads, so
+a mistake there could make a request slow or make it panic, but couldn't give a worse plan.
 
 The proofs rely on the claims of Stet's own `big` and `graph` packages. They also assume that four
 one-line conditions in search.stet, which say whether a road may be used, don't panic. `stet prove`
@@ -228,22 +252,24 @@ lists those under "Assumed".
 
 ### Where to find them
 The claims are in detours.stet, plan.stet, journey.stet and forecast.stet. Their terms are beside
-them, or in rules.stet and fraction.stet. The lemmas about updates are in forecast_lemmas.stet. The
-proof that no plan is cheaper goes through these files:
+them, or in rules.stet and fraction.stet. The lemmas about updates are in forecast_lemmas.stet, and
+those about drives in trail.stet. The proof that no plan is cheaper goes through these files:
 
 | File | What it shows |
 |-|-|
 | days.stet | A plan's expected cost can be worked out from its tree, in whole numbers. |
-| junctions.stet, legs.stet | Shrinking the map to its junctions loses no way that's worth driving. |
-| imitation.stet | So any tree has a strategy between junctions that costs no more. |
+| atlas.stet, junctions.stet, legs.stet | Shrinking the map to its junctions loses no way that's worth driving. |
+| imitation.stet | So any tree has a strategy between junctions that costs no more, and needs no side road. |
 | strategy.stet, search.stet | No such strategy that's within the ceiling beats the search's answer, though it skips most. |
 
 ## What's only tested
 - That `detours.plan` ends and doesn't panic, so that its tree passes those checks. It's compared
   with a slow model on generated maps of up to nine places (tests/model.tests), and run on maps of
-  fourteen places and on three large ones (test/large.sh).
+  fourteen places and on some large ones (test/large.sh).
 - The same of `plan_within` and `trade_offs`, which have a slow model of their own for maps of up to
   eight places (tests/ceiling_model.tests).
+- That side roads add no states, and that the prices are the same without them. They're found by a
+  slow function that follows the definition (tests/side_roads.tests).
 - That a ceiling which `detours.plan`'s plan is within gives that very tree, and that it's the last
   trade-off. Only that their prices are the same is proved.
 - That a way which is known to be open is driven if it costs just the penalty, and that a search
@@ -256,5 +282,6 @@ proof that no plan is cheaper goes through these files:
   name, and the text of every failure.
 - That a place's name can't add a line to an outline or a failure's text (tests/names.tests).
 - When a request fails with `TooManyStates`, and that larger costs take no more states
-  (tests/limit.tests). How much memory it takes to prepare a map (tests/memory.tests).
+  (tests/limit.tests). How much memory it takes to prepare a map, with or without side roads, and
+  that a request pays for the map about once (tests/memory.tests).
 - `to_float`, and that fractions are in lowest terms.

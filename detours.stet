@@ -51,9 +51,10 @@ CeilingTooLow is Shown {
 
 // Returns the plan with the lowest expected cost, and of those, one with the lowest worst case.
 //
-// Each uncertain road can triple the search's time and memory. If the trip comes from someone else,
-// set `max_states`, where a state is a place together with what has been seen. Limit its number of
-// roads and of uncertain roads too, since those decide what each state costs.
+// Each uncertain road can triple the search's time and memory, unless it's a side road, which no
+// route to the destination can use without passing a place twice. If the trip comes from someone
+// else, set `max_states`, where a state is a place together with what has been seen. Limit its
+// number of roads and of uncertain roads too, since those decide what each state costs.
 pub fn plan(take trip: Trip, max_states: Size = system.no_limit) -> Plan
     fails UnknownPlace | TooManyStates {
   claim (fails UnknownPlace) == has_unknown_place(trip)
