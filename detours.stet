@@ -63,7 +63,7 @@ pub fn plan(take trip: Trip, max_states: Size = system.no_limit) -> Plan
   // No other plan for the trip is expected to cost less, or the same with a lower worst case.
   claim if succeeds {
     every other: Plan {
-      if identical(other.trip, result.trip) { result.is_no_worse_than(other) }
+      if identical(other.trip.value, result.trip.value) { result.is_no_worse_than(other) }
     }
   }
 
@@ -207,7 +207,7 @@ fn checked(take trip: Frozen<Trip>, take found: Found) -> Plan {
 // The plan is within the ceiling, and no other plan for its trip that's within it is better.
 spec fn is_best_within(plan: Plan, ceiling: Int) -> Bool {
   plan.worst_case <= ceiling and every other: Plan {
-    if identical(other.trip, plan.trip) and other.worst_case <= ceiling {
+    if identical(other.trip.value, plan.trip.value) and other.worst_case <= ceiling {
       plan.is_no_worse_than(other)
     }
   }
