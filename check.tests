@@ -1,20 +1,21 @@
-import ./samples { arrive, climb, give_up, look, mountain, pass, try_the_pass, valley }
+import ./tests/helpers/maps { climb, gate_map, pass, valley }
+import ./tests/helpers/trees { arrive, give_up, look, try_the_pass }
 import ./trip { Chance }
 
-fn flaw(tree: Tree, trip: Trip = mountain()) -> Flaw? {
+fn flaw(tree: Tree, trip: Trip = gate_map()) -> Flaw? {
   _ = branches_of(trip, tree) catch e { return e }
   none
 }
 
 test "safe trees are accepted" {
   expect flaw(each(try_the_pass(), arrive([valley]), give_up())) is none
-  expect flaw(arrive([climb, pass]), mountain(Chance.percent(0))) is none
+  expect flaw(arrive([climb, pass]), gate_map(Chance.percent(0))) is none
 }
 
 test "a road is only driven once it's known to be open" {
   expect flaw(arrive([climb, pass])) == :may_be_closed(pass)
   expect flaw(look([climb], pass, give_up(), arrive([pass]))) == :may_be_closed(pass)
-  expect flaw(arrive([climb, pass]), mountain(Chance.percent(100))) == :may_be_closed(pass)
+  expect flaw(arrive([climb, pass]), gate_map(Chance.percent(100))) == :may_be_closed(pass)
 }
 
 test "a road can't be seen or driven from afar" {
@@ -23,7 +24,7 @@ test "a road can't be seen or driven from afar" {
 }
 
 test "a one-way road can't be seen or driven from its exit" {
-  var trip = mountain()
+  var trip = gate_map()
   trip.roads[climb].is_one_way = true
   trip.roads[pass].is_one_way = true
   expect flaw(try_the_pass(), trip) == :out_of_reach(climb)
@@ -37,7 +38,7 @@ test "a tree can't arrive anywhere but at the destination" {
 test "a look has to be able to go either way" {
   again = look([], pass, arrive([pass]), give_up())
   expect flaw(look([climb], pass, again, give_up())) == :already_known(pass)
-  expect flaw(try_the_pass(), mountain(Chance.percent(each(0, 100)))) == :already_known(pass)
+  expect flaw(try_the_pass(), gate_map(Chance.percent(each(0, 100)))) == :already_known(pass)
 }
 
 test "a road has to exist" {
@@ -47,7 +48,7 @@ test "a road has to exist" {
 }
 
 test "a tree has a branch for each leaf" {
-  expect branches_of(mountain(), look([climb], pass, arrive([pass]), give_up())) == [
+  expect branches_of(gate_map(), look([climb], pass, arrive([pass]), give_up())) == [
     Branch {
       sightings: [Sighting { road: pass, is_closed: false }],
       chance: Fraction.of(3, 4),

@@ -1,37 +1,37 @@
-import ./samples { arrive, climb, give_up, look, mountain, pass, try_the_pass, valley }
+import ./tests/helpers/maps { climb, gate_map, pass, valley }
+import ./tests/helpers/trees { arrive, give_up, look, try_the_pass }
 
 test "a pass that's usually open is worth a look" {
-  best = plan(mountain(Chance.percent(25)))
+  best = plan(gate_map(Chance.percent(25)))
   expect best.tree == try_the_pass()
   expect best.expected_cost == Fraction.of(65, 2) and best.worst_case == 70
 }
 
 // At 60%, both ways are expected to cost 50.
 test "a pass that's often closed isn't, and a tie goes to the lower worst case" {
-  expect plan(mountain(Chance.percent(59))).tree == try_the_pass()
-  expect plan(mountain(Chance.percent(each(60, 61, 100)))).tree == arrive([valley])
+  expect plan(gate_map(Chance.percent(59))).tree == try_the_pass()
+  expect plan(gate_map(Chance.percent(each(60, 61, 100)))).tree == arrive([valley])
 }
 
 test "chances are told apart more finely than floats could" {
   out_of = 5_000_000_000_000_000_000
   times = 3_000_000_000_000_000_000
-  expect plan(mountain(Chance { times: times - 1, out_of })).tree == try_the_pass()
-  expect plan(mountain(Chance { times, out_of })).tree == arrive([valley])
+  expect plan(gate_map(Chance { times: times - 1, out_of })).tree == try_the_pass()
+  expect plan(gate_map(Chance { times, out_of })).tree == arrive([valley])
 }
 
 test "a road that never closes needs no look" {
-  expect plan(mountain(Chance.percent(0))).tree == arrive([climb, pass])
+  expect plan(gate_map(Chance.percent(0))).tree == arrive([climb, pass])
 }
 
 test "the traveler gives up only where that's cheaper than going on" {
-  expect plan(Trip { ..mountain(), penalty: 60 }).tree == try_the_pass()
-  expect plan(Trip { ..mountain(), penalty: 59 }).tree
-    == look([climb], pass, arrive([pass]), give_up())
-  expect plan(Trip { ..mountain(), penalty: 23 }).tree == give_up()
+  expect plan(gate_map(penalty: 60)).tree == try_the_pass()
+  expect plan(gate_map(penalty: 59)).tree == look([climb], pass, arrive([pass]), give_up())
+  expect plan(gate_map(penalty: 23)).tree == give_up()
 }
 
 test "a traveler who's cut off gives up, whatever the penalty" {
-  var trip = Trip { ..mountain(), penalty: 1 << 62 }
+  var trip = gate_map(penalty: 1 << 62)
   trip.roads[valley].closure = Chance.percent(100)
   best = plan(trip)
   expect best.tree == look([climb], pass, arrive([pass]), give_up())
@@ -39,7 +39,7 @@ test "a traveler who's cut off gives up, whatever the penalty" {
 }
 
 test "a second pass is tried after the first, if it's near" {
-  var trip = mountain()
+  var trip = gate_map()
   trip.roads.push(Road { from: "Gate", to: "Ridge", cost: 5 })
   trip.roads.push(Road { from: "Ridge", to: "Lake", cost: 10, closure: Chance.percent(50) })
   second_try = look([3], 4, arrive([4]), arrive([3, climb, valley]))
@@ -53,7 +53,7 @@ test "a second pass is tried after the first, if it's near" {
 fn dear_track(from: Str, to: Str) -> Road { Road { from, to, cost: 5000 } }
 
 test "a look that changes nothing is left out" {
-  var trip = mountain()
+  var trip = gate_map()
   trip.roads.push(Road { from: "Home", to: "Farm", cost: 1, closure: Chance.percent(50) })
   if each(false, true) { trip.roads.push(dear_track("Farm", "Lake")) }
   expect plan(trip).tree == try_the_pass()
@@ -65,14 +65,14 @@ test "a trip that starts at its destination costs nothing" {
 }
 
 test "a misspelled place is refused" {
-  expect plan(Trip { ..mountain(), start: "home" }) fails UnknownPlace { name: "home" }
-  expect plan(Trip { ..mountain(), destination: "Lak" }) fails UnknownPlace { name: "Lak" }
+  expect plan(Trip { ..gate_map(), start: "home" }) fails UnknownPlace { name: "home" }
+  expect plan(Trip { ..gate_map(), destination: "Lak" }) fails UnknownPlace { name: "Lak" }
 }
 
 expect "{UnknownPlace { name: "Lak" }}" == "no road begins or ends at Lak"
 
 test "roads that can't matter aren't searched" {
-  var trip = mountain()
+  var trip = gate_map()
   has_tracks = each(false, true)
   for farm in 0..60 {
     closure = Chance.percent(50)
@@ -93,8 +93,8 @@ test "of many roads from one place, the cheapest that's open is taken" {
 
 // The states are Home, and Gate with the pass unseen, open and closed.
 test "a search that's over its limit fails, and doesn't settle for a worse plan" {
-  expect plan(mountain(), max_states: 4).tree == try_the_pass()
-  expect plan(mountain(), max_states: 3) fails TooManyStates { max_states: 3 }
+  expect plan(gate_map(), max_states: 4).tree == try_the_pass()
+  expect plan(gate_map(), max_states: 3) fails TooManyStates { max_states: 3 }
 }
 
 expect "{TooManyStates { max_states: 3 }}"

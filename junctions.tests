@@ -1,4 +1,4 @@
-import ./samples { climb, mountain, pass, valley }
+import ./tests/helpers/maps { climb, gate_map, pass, valley }
 import ./trip { Chance, Road }
 
 // A link with its roads written out.
@@ -13,9 +13,9 @@ fn Junctions.full_links(self) -> List<FullLink> {
   })
 }
 
-// In the mountain trip, Lake is junction 0, Home is 1 and Gate is 2.
+// In the gate map, Lake is junction 0, Home is 1 and Gate is 2.
 test "a link is an uncertain road, or a route that passes no junction" {
-  junctions = Junctions.of(mountain())
+  junctions = Junctions.of(gate_map())
   expect junctions.risks == [pass] and junctions.atlas.start == 1
   expect junctions.full_links() == [
     FullLink { from: 2, to: 0, cost: 10, route: [pass], risk: 0 },
@@ -28,15 +28,15 @@ test "a link is an uncertain road, or a route that passes no junction" {
 }
 
 test "a road that never closes is part of a route, and one that's always closed is left out" {
-  open = Junctions.of(mountain(Chance.percent(0)))
+  open = Junctions.of(gate_map(Chance.percent(0)))
   expect open.full_links() == [FullLink { from: 1, to: 0, cost: 20, route: [climb, pass] }]
 
-  closed = Junctions.of(mountain(Chance.percent(100)))
+  closed = Junctions.of(gate_map(Chance.percent(100)))
   expect closed.full_links() == [FullLink { from: 1, to: 0, cost: 50, route: [valley] }]
 }
 
 test "routes that begin the same way each keep their own roads" {
-  var trip = mountain()
+  var trip = gate_map()
   trip.roads[climb].from = "Fork"
   trip.roads[valley].from = "Fork"
   trip.roads.push(Road { from: "Home", to: "Bridge", cost: 1 })
@@ -48,7 +48,7 @@ test "routes that begin the same way each keep their own roads" {
 }
 
 test "a one-way road is only linked forward" {
-  var trip = mountain()
+  var trip = gate_map()
   trip.roads[climb].is_one_way = true
   trip.roads[pass] = Road { ..trip.roads[pass], from: "Lake", to: "Gate", is_one_way: true }
   expect Junctions.of(trip).all[2].exits.is_empty()

@@ -1,22 +1,25 @@
-import detours { CeilingTooLow, Fraction, TooManyStates, Tree, Trip, UnknownPlace, plan_within }
-import system
-import ./cases {
-  alps, eight_stages, no_sure_way, nothing_in_doubt, one_gate, prices, two_ways_to_mid,
+import detours {
+  CeilingTooLow, Chance, Fraction, TooManyStates, Tree, Trip, UnknownPlace, plan_within,
 }
+import system
+import ./helpers/maps {
+  alps, eight_stages, gate_map, no_sure_way, nothing_in_doubt, two_ways_to_mid,
+}
+import ./helpers/trees { prices }
 
 test "a ceiling that the best plan is within changes nothing" {
-  plan = plan_within(one_gate(), each(70, Int.max_value()))
-  expect plan.tree == detours.plan(one_gate()).tree and prices(plan) == "(70, 65/2)"
+  plan = plan_within(gate_map(), each(70, Int.max_value()))
+  expect plan.tree == detours.plan(gate_map()).tree and prices(plan) == "(70, 65/2)"
 }
 
 test "a lower ceiling rules out a gamble, however unlikely it is to fail" {
-  plan = plan_within(one_gate(out_of: each(4, 1_000_000)), each(69, 50))
+  plan = plan_within(gate_map(Chance { times: 1, out_of: each(4, 1_000_000) }), each(69, 50))
   expect plan.tree == Tree { route: [2], then: :arrive } and prices(plan) == "(50, 50)"
 }
 
 test "a ceiling that can't be met is reported, even with no states to spend" {
   ceiling = each(49, -1, Int.min_value())
-  expect plan_within(one_gate(), ceiling, each(0, system.no_limit)) fails CeilingTooLow(refusal)
+  expect plan_within(gate_map(), ceiling, each(0, system.no_limit)) fails CeilingTooLow(refusal)
     and refusal == CeilingTooLow { ceiling, lowest_worst_case: 50 }
 }
 
@@ -24,24 +27,27 @@ expect "{CeilingTooLow { ceiling: 49, lowest_worst_case: 50 }}"
   == "no plan is within the ceiling of 49, since the lowest worst case is 50"
 
 test "an unknown place is reported before a ceiling that can't be met" {
-  trip = Trip { ..one_gate(), destination: "Lkae" }
+  trip = Trip { ..gate_map(), destination: "Lkae" }
   expect plan_within(trip, 49, each(0, system.no_limit)) fails UnknownPlace { name: "Lkae" }
 }
 
 test "the penalty counts toward the ceiling, which may be met by giving up sooner" {
-  at_the_gate = plan_within(one_gate(45), 55)
+  at_the_gate = plan_within(gate_map(penalty: 45), 55)
   expect prices(at_the_gate) == "(55, 115/4)"
   expect at_the_gate.chance_of_giving_up() == Fraction.of(1, 4)
 
-  at_home = plan_within(one_gate(45), 54)
+  at_home = plan_within(gate_map(penalty: 45), 54)
   expect at_home.tree == Tree { then: :give_up } and prices(at_home) == "(45, 45)"
   expect at_home.chance_of_giving_up() == Fraction.of(1)
 
-  expect plan_within(one_gate(45), 44) fails CeilingTooLow { ceiling: 44, lowest_worst_case: 45 }
+  expect plan_within(gate_map(penalty: 45), 44) fails CeilingTooLow {
+    ceiling: 44,
+    lowest_worst_case: 45,
+  }
 }
 
 test "a way that costs just the penalty and the ceiling is driven" {
-  plan = plan_within(one_gate(50), 50)
+  plan = plan_within(gate_map(penalty: 50), 50)
   expect plan.tree == Tree { route: [2], then: :arrive }
   expect plan.chance_of_giving_up() == Fraction.of(0)
 }

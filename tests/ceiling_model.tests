@@ -3,8 +3,9 @@
 // knows nothing of junctions, bounds or budgets.
 
 import detours { CeilingTooLow, Chance, Fraction, Plan, Trip, UnknownPlace }
-import ./model { SmallTrip, directions, expect_ties_settled, known_at_first, places_of, scale_of }
-import ./trips { every_day, rambling_trip, random_trip }
+import ./helpers/maps { SmallTrip, rambling_trip, random_trip }
+import ./helpers/plain { every_day }
+import ./model { directions, expect_ties_settled, known_at_first, places_of, scale_of }
 
 // A worst case, and an expected cost that's multiplied by the `out_of` of each unseen road.
 type Prices = (Int, Int)

@@ -1,8 +1,8 @@
 import detours {
   Chance, DrivenWithoutLooking, Fraction, ImpossibleClosure, Plan, Road, Tree, Trip, UnknownRoad,
 }
-import ../samples { arrive, give_up, look }
-import ./cases { alps, no_sure_way, one_gate, prices, road, to_the_lake }
+import ./helpers/maps { alps, gate_map, no_sure_way, road, to_the_lake }
+import ./helpers/trees { arrive, give_up, look, prices }
 
 const open = Chance { times: 0, out_of: 1 }
 const even = Chance { times: 1, out_of: 2 }
@@ -10,31 +10,31 @@ const shut = Chance { times: 1, out_of: 1 }
 
 test "a new chance keeps the tree and changes the prices, even if another way is now better" {
   (closure, priced) = each((even, "(70, 45)"), (Chance { times: 9, out_of: 10 }, "(70, 65)"))
-  plan = detours.plan(one_gate())
+  plan = detours.plan(gate_map())
   updated = plan.with_forecast(1, closure)
   expect updated.tree == plan.tree and prices(updated) == priced
 
-  var trip = one_gate()
+  var trip = gate_map()
   trip.roads[1].closure = closure
   expect updated.trip.value == trip
-  expect plan.trip.value == one_gate() and prices(plan) == "(70, 65/2)"
+  expect plan.trip.value == gate_map() and prices(plan) == "(70, 65/2)"
 }
 
 test "a number that isn't a road's is refused" {
   number = each(3, -1, Int.max_value(), Int.min_value())
-  expect detours.plan(one_gate()).with_forecast(number, even) fails UnknownRoad(refusal)
+  expect detours.plan(gate_map()).with_forecast(number, even) fails UnknownRoad(refusal)
     and refusal.road == number
     and "{refusal}" == "there's no road {number}"
 }
 
 test "a road that's reported open is driven without a look" {
-  updated = detours.plan(one_gate()).with_forecast(1, each(open, Chance.percent(0)))
+  updated = detours.plan(gate_map()).with_forecast(1, each(open, Chance.percent(0)))
   expect updated.tree == arrive([0, 1]) and prices(updated) == "(20, 20)"
   expect updated.follow(Set.of([1])) fails ImpossibleClosure { road: 1 }
 }
 
 test "the drive up to a gate that's reported shut stays in" {
-  updated = detours.plan(one_gate()).with_forecast(1, each(shut, Chance.percent(100)))
+  updated = detours.plan(gate_map()).with_forecast(1, each(shut, Chance.percent(100)))
   expect updated.tree == arrive([0, 0, 2]) and prices(updated) == "(70, 70)"
   expect updated.outline().lines() == [
     "Drive to Gate by road 0.",
@@ -118,7 +118,7 @@ test "a shortcut that opens isn't taken" {
 // Road 2 is only driven if road 1 is closed.
 test "a road that's driven without a look can't be given a chance of closure" {
   (number, closure) = (each(0, 2), each(even, shut, Chance { times: 1, out_of: Int.max_value() }))
-  expect detours.plan(one_gate()).with_forecast(number, closure) fails DrivenWithoutLooking(refusal)
+  expect detours.plan(gate_map()).with_forecast(number, closure) fails DrivenWithoutLooking(refusal)
     and refusal.road == number
 }
 
@@ -126,13 +126,13 @@ expect "{DrivenWithoutLooking { road: 2 }}"
   == "road 2 may now be closed, and the plan drives it without looking"
 
 test "a look that was left out doesn't come back" {
-  plan = detours.plan(one_gate())
+  plan = detours.plan(gate_map())
   expect plan.with_forecast(1, open).with_forecast(1, even) fails DrivenWithoutLooking { road: 1 }
   expect plan.with_forecast(1, shut).with_forecast(1, each(even, open)).tree == arrive([0, 0, 2])
 }
 
 test "a sure road can close once no branch drives it" {
-  updated = detours.plan(one_gate()).with_forecast(1, open).with_forecast(2, shut)
+  updated = detours.plan(gate_map()).with_forecast(1, open).with_forecast(2, shut)
   expect updated.tree == arrive([0, 1])
 }
 

@@ -3,9 +3,9 @@
 
 import detours { Chance, DrivenWithoutLooking, Ending, Fraction, Plan, Sighting, Tree, Trip }
 import random
-import ../samples { look }
-import ./model { SmallTrip }
-import ./trips { every_day, random_trip }
+import ./helpers/maps { SmallTrip, random_trip }
+import ./helpers/plain { every_day }
+import ./helpers/trees { look }
 
 type Step = drive(Int) | see(Int, Bool) | end(Ending)
 

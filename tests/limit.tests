@@ -1,8 +1,7 @@
 // No claim says when a request may fail with TooManyStates, so these tests do.
 
 import detours { Plan, Road, TooManyStates, Trip }
-import ./cases { eight_stages }
-import ./trips { random_trip }
+import ./helpers/maps { eight_stages, random_trip }
 
 // A state is a place, and for each uncertain road, whether it's unseen, open or closed.
 fn possible_states(trip: Trip) -> Size {

@@ -3,7 +3,8 @@
 import detours { Chance, Road, Trip }
 import random
 import tasks
-import ./cases { eight_stages, one_gate, prices }
+import ./helpers/maps { eight_stages, gate_map }
+import ./helpers/trees { prices }
 
 // Returns the trip's worst case. The test fails if planning it takes more memory than this.
 fn worst_case_within(trip: Trip, memory: Int) -> Int {
@@ -59,7 +60,7 @@ test "memory grows no faster than the uncertain roads times all the roads" (seed
 // The region's roads join any of its places, and its only way out is through Home.
 test "side roads take memory in step with their number, however many are uncertain" (seed: u32) {
   set_time_limit(120s)
-  var rng = random.new(seed), trip = one_gate()
+  var rng = random.new(seed), trip = gate_map()
   (place_count, uncertain_percent) = (1 + rng.below(1000), rng.below(101))
   trip.roads.push(Road { from: "Home", to: "0", cost: 1 })
   for _ in 0..rng.below(3000) {

@@ -2,7 +2,8 @@
 // time, may skip any look, and knows nothing of junctions or bounds.
 
 import detours { Chance, Fraction, Road, Tree, Trip, UnknownPlace }
-import ./trips { every_day, rambling_trip, random_trip }
+import ./helpers/maps { SmallTrip, rambling_trip, random_trip }
+import ./helpers/plain { every_day }
 
 // `expected` is multiplied by the `out_of` of each road that hasn't been seen. As a pair, the two
 // compare as plans do.
@@ -144,26 +145,6 @@ fn cheapest_open_way(trip: Trip, start: Str, is_open: [Bool]) -> Int? {
   }
 
   costs.get(trip.destination)
-}
-
-type Place = Int where 0 <= it < 4
-type Thirds = Int where 0 <= it <= 3
-type SmallRoad { from: Place, to: Place, cost: u32, thirds: Thirds, is_one_way: Bool }
-type SmallMap = List<SmallRoad> where it.size <= 6
-
-// This reaches the odd maps: empty ones, loops, twin roads, and free or very dear ones.
-pub type SmallTrip { map: SmallMap, start: Place, end: Place, penalty: u32 }
-
-pub fn SmallTrip.trip(self) -> Trip {
-  roads = @map.map(road => Road {
-    from: "{road.from}",
-    to: "{road.to}",
-    cost: road.cost,
-    closure: Chance { times: road.thirds, out_of: 3 },
-    is_one_way: road.is_one_way,
-  })
-
-  Trip { roads, start: "{@start}", destination: "{@end}", penalty: @penalty }
 }
 
 test "any small map gets the best plan" (small: SmallTrip) { expect_best(small.trip()) }

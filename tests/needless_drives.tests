@@ -2,10 +2,9 @@
 
 import detours { Chance, Plan, Road, Trip, plan_within, trade_offs }
 import random
-import ../samples { arrive, give_up, look }
-import ./cases { prices, road, to_the_lake }
+import ./helpers/maps { rambling_trip, random_trip, road, to_the_lake }
+import ./helpers/trees { arrive, give_up, look, prices }
 import ./model { expect_ties_settled }
-import ./trips { rambling_trip, random_trip }
 
 fn free_road_to_farm(take beyond: Road) -> Trip {
   to_the_lake(

@@ -1,7 +1,8 @@
 // Follows an outline as a traveler would, with only its text, the map and the day's closures.
 
 import detours { Fraction, Journey, Trip }
-import ./trips { every_day, random_trip }
+import ./helpers/maps { random_trip }
+import ./helpers/plain { every_day }
 
 // Expects each line that the traveler reads to be true of where they are and what they've done.
 fn follow_outline(lines: [Str], trip: Trip, closed: Set<Int>) -> Journey {

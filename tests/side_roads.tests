@@ -2,10 +2,9 @@
 
 import detours { Chance, Plan, Road, Tree, Trip, plan_within, trade_offs }
 import system
-import ../samples { arrive, give_up, look }
-import ./cases { one_gate, prices, road, to_the_lake }
+import ./helpers/maps { gate_map, rambling_trip, road, to_the_lake }
+import ./helpers/trees { arrive, give_up, look, prices }
 import ./limit { states_for_plan, states_for_trade_offs, states_within }
-import ./trips { rambling_trip }
 
 fn town_behind_home() -> Trip {
   var roads: List<Road> = [
@@ -70,7 +69,7 @@ test "passes that lead nowhere cost nothing" {
 }
 
 test "dead ends at the start cost nothing" {
-  var trip = one_gate()
+  var trip = gate_map()
   for at in 0..22 { trip.roads.push(road("Home", "End {at}", 1, 1, 2)) }
 
   for limit in limits {

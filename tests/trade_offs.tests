@@ -1,6 +1,7 @@
 import detours { Chance, Fraction, Plan, TooManyStates, Trip, UnknownPlace, trade_offs }
 import tasks
-import ./cases { alps, eight_stages, no_sure_way, nothing_in_doubt, prices, two_ways_to_mid }
+import ./helpers/maps { alps, eight_stages, no_sure_way, nothing_in_doubt, two_ways_to_mid }
+import ./helpers/trees { prices }
 
 test "the trade-offs go from the safest plan to the one with no ceiling" {
   plans = trade_offs(two_ways_to_mid())
