@@ -4,8 +4,8 @@
 
 import detours { CeilingTooLow, Chance, Fraction, Plan, Trip, UnknownPlace }
 import ./helpers/maps { SmallTrip, rambling_trip, random_trip }
-import ./helpers/plain { every_day }
-import ./model { directions, expect_ties_settled, known_at_first, places_of, scale_of }
+import ./helpers/plain { directions, every_day, known_at_first, places_of, scale_of }
+import ./helpers/searched { expect_direct_drives_and_settled_ties }
 
 // A worst case, and an expected cost that's multiplied by the `out_of` of each unseen road.
 type Prices = (Int, Int)
@@ -87,8 +87,7 @@ fn unbeaten_prices(trip: Trip, places: List<Text>) -> List<(Int, Fraction)> {
 
 fn expect_priced(plan: Plan, prices: (Int, Fraction)) {
   expect (plan.worst_case, plan.expected_cost) == prices
-  is_open = plan.trip.roads.map(road => road.closure.times == 0)
-  expect_ties_settled(plan.trip, plan.tree, plan.trip.start, is_open)
+  expect_direct_drives_and_settled_ties(plan)
 }
 
 // The answer can only change at a worst case, so this tries each end of every range between two.
@@ -162,10 +161,7 @@ test "ties under a ceiling are settled by the rules, whatever the penalty" {
   for seed in 0..200 {
     for penalty in 0..12 {
       trip = Trip { ..random_trip(seed, 3), penalty }
-      is_open = trip.roads.map(road => road.closure.times == 0)
-      for plan in detours.trade_offs(trip) {
-        expect_ties_settled(trip, plan.tree, trip.start, is_open)
-      }
+      for plan in detours.trade_offs(trip) { expect_direct_drives_and_settled_ties(plan) }
     }
   }
 }

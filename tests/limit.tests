@@ -1,7 +1,8 @@
 // No claim says when a request may fail with TooManyStates, so these tests do.
 
-import detours { Plan, Road, TooManyStates, Trip }
+import detours { Road, TooManyStates, Trip }
 import ./helpers/maps { eight_stages, random_trip }
+import ./helpers/states { states_for_plan, states_for_trade_offs, states_within }
 
 // A state is a place, and for each uncertain road, whether it's unseen, open or closed.
 fn possible_states(trip: Trip) -> Size {
@@ -9,66 +10,10 @@ fn possible_states(trip: Trip) -> Size {
   places.size * 3.pow(trip.roads.count(road => road.closure.times > 0))
 }
 
+// `states_for_plan` checks each refusal, and the trees that a high enough limit gives.
 test "a limit is reported if it's too low, and otherwise changes nothing" (seed: u32) {
   trip = random_trip(seed, 20, 5)
-  best = detours.plan(trip)
-
-  var limit: Size = 0
-  loop {
-    plan = detours.plan(trip, limit) catch TooManyStates(refusal) {
-      expect refusal.max_states == limit and limit < possible_states(trip)
-      limit += 1
-      continue
-    }
-
-    // Each branch has its own state, so the limit also bounds the size of the tree.
-    expect plan.tree == best.tree and plan.branches.size <= limit
-    expect detours.plan(trip, limit + 1).tree == best.tree
-    return
-  }
-}
-
-// Returns the lowest limit that a request succeeds with. Each lower one has to be reported, and
-// this one and the next have to give the trees that no limit does.
-fn states_needed(request: fn(Size) -> List<Plan> fails TooManyStates) -> Size {
-  trees = request(Size.largest()).map(plan => plan.tree)
-
-  var limit: Size = 0
-  loop {
-    plans = request(limit) catch refusal {
-      expect refusal.max_states == limit
-      limit += 1
-      continue
-    }
-
-    expect plans.map(plan => plan.tree) == trees
-    expect request(limit + 1).map(plan => plan.tree) == trees
-
-    // The limit bounds the size of all the trees together.
-    expect plans.sum(plan => plan.branches.size) <= limit
-    return limit
-  }
-}
-
-pub fn states_for_plan(trip: Trip) -> Size {
-  states_needed(limit => [detours.plan(trip, limit) catch detours.UnknownPlace(e) { panic("{e}") }])
-}
-
-pub fn states_within(trip: Trip, ceiling: Int) -> Size {
-  states_needed(limit => [
-    detours.plan_within(trip, ceiling, limit) catch e {
-      match e {
-        TooManyStates(refusal) => fail refusal
-        else => panic("{e}")
-      }
-    },
-  ])
-}
-
-pub fn states_for_trade_offs(trip: Trip) -> Size {
-  states_needed(limit => detours.trade_offs(trip, limit) catch detours.UnknownPlace(e) {
-    panic("{e}")
-  })
+  expect states_for_plan(trip) <= possible_states(trip)
 }
 
 test "a ceiling takes more states than none, just when it changes the plan" (seed: u32) {

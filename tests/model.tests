@@ -1,9 +1,10 @@
 // Compares `plan` with a slow model that's written from the spec. The model moves one road at a
 // time, may skip any look, and knows nothing of junctions or bounds.
 
-import detours { Chance, Fraction, Road, Tree, Trip, UnknownPlace }
+import detours { Chance, Fraction, Trip, UnknownPlace }
 import ./helpers/maps { SmallTrip, rambling_trip, random_trip }
-import ./helpers/plain { every_day }
+import ./helpers/plain { directions, every_day, known_at_first, places_of, scale_of }
+import ./helpers/searched { expect_direct_drives_and_settled_ties }
 
 // `expected` is multiplied by the `out_of` of each road that hasn't been seen. As a pair, the two
 // compare as plans do.
@@ -54,40 +55,6 @@ fn outlook(outlooks: Map<Text, Outlook>, place: Str) -> Outlook {
   outlooks.get(place) else panic("every place has an outlook")
 }
 
-pub fn directions(road: Road) -> List<(Text, Text)> {
-  if road.is_one_way {
-    [(road.from, road.to)]
-  } else {
-    [(road.from, road.to), (road.to, road.from)]
-  }
-}
-
-pub fn scale_of(trip: Trip, is_closed: [Bool?]) -> Int {
-  var scale = 1
-  for number, road in trip.roads {
-    if is_closed[number] is none { scale *= road.closure.out_of }
-  }
-
-  scale
-}
-
-pub fn known_at_first(road: Road) -> Bool? {
-  if road.closure.times == 0 { return false }
-  if road.closure.times == road.closure.out_of { return true }
-  none
-}
-
-// Returns none if the trip has an unknown place.
-pub fn places_of(trip: Trip) -> List<Text>? {
-  places = Set.of(trip.roads.flat_map(road => [road.from, road.to]))
-  if trip.start != trip.destination
-      and not (places.has(trip.start) and places.has(trip.destination)) {
-    return none
-  }
-
-  places.keys()
-}
-
 fn expect_best(trip: Trip) {
   places = places_of(trip) else {
     expect detours.plan(trip) fails UnknownPlace { .. }
@@ -101,50 +68,7 @@ fn expect_best(trip: Trip) {
   plan = detours.plan(trip)
   expect plan.expected_cost == Fraction.of(expected, scale_of(trip, known))
   expect plan.worst_case == worst
-  expect_ties_settled(trip, plan.tree, trip.start, known.map(is_closed => is_closed == false))
-}
-
-// Costs alone don't show these three rules: no drive visits a place twice, no look has two sides
-// that are the same, and nobody gives up while a way that's known to be open costs no more than the
-// penalty.
-pub fn expect_ties_settled(trip: Trip, tree: Tree, start: Str, is_open: [Bool]) {
-  var here = start, visited: List<Text> = [start]
-  for number in tree.route {
-    here = trip.roads[number].leads_from(here) else panic("a plan's roads join up")
-    expect not visited.has(here)
-    visited.push(here)
-  }
-
-  match tree.then {
-    :arrive => {}
-    :give_up => if cheapest_open_way(trip, here, is_open) is some(cost) {
-      expect cost > trip.penalty
-    }
-    :look(look) => {
-      expect look.if_open != look.if_closed
-      expect_ties_settled(trip, look.if_closed, here, is_open)
-
-      var after = copy is_open
-      after[look.road] = true
-      expect_ties_settled(trip, look.if_open, here, after)
-    }
-  }
-}
-
-fn cheapest_open_way(trip: Trip, start: Str, is_open: [Bool]) -> Int? {
-  var costs = Map<Text, Int>()
-  costs[start] = 0
-  for _ in trip.roads {
-    for number, road in trip.roads {
-      if not is_open[number] { continue }
-      for (from, to) in directions(road) {
-        cost = road.cost + (costs.get(from) else continue)
-        costs[to] = min(cost, costs.get(to) else cost)
-      }
-    }
-  }
-
-  costs.get(trip.destination)
+  expect_direct_drives_and_settled_ties(plan)
 }
 
 test "any small map gets the best plan" (small: SmallTrip) { expect_best(small.trip()) }
@@ -174,10 +98,8 @@ test "maps of fourteen places get a plan" {
   dearest = each(3, 50, 1_400_000_000)
   var branch_count = 0
   for seed in 0..40 {
-    trip = random_trip(seed, dearest, 13)
-    plan = detours.plan(trip)
-    is_open = trip.roads.map(road => road.closure.times == 0)
-    expect_ties_settled(trip, plan.tree, trip.start, is_open)
+    plan = detours.plan(random_trip(seed, dearest, 13))
+    expect_direct_drives_and_settled_ties(plan)
     branch_count += plan.branches.size
   }
 
@@ -189,8 +111,7 @@ test "ties are settled by the rules, whatever the penalty" {
   for seed in 0..200 {
     for penalty in 0..12 {
       trip = Trip { ..random_trip(seed, 3), penalty }
-      is_open = trip.roads.map(road => road.closure.times == 0)
-      expect_ties_settled(trip, detours.plan(trip).tree, trip.start, is_open)
+      expect_direct_drives_and_settled_ties(detours.plan(trip))
     }
   }
 }

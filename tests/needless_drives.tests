@@ -3,8 +3,8 @@
 import detours { Chance, Plan, Road, Trip, plan_within, trade_offs }
 import random
 import ./helpers/maps { rambling_trip, random_trip, road, to_the_lake }
+import ./helpers/searched { expect_direct_drives_and_settled_ties }
 import ./helpers/trees { arrive, give_up, look, prices }
-import ./model { expect_ties_settled }
 
 fn free_road_to_farm(take beyond: Road) -> Trip {
   to_the_lake(
@@ -46,11 +46,10 @@ fn expect_no_needless_drives(take trip: Trip, seed: Int) {
     if rng.below(2) == 0 { any_road.cost = 0 }
   }
 
-  is_open = trip.roads.map(any_road => any_road.closure.times == 0)
-  expect_ties_settled(trip, detours.plan(trip).tree, trip.start, is_open)
+  expect_direct_drives_and_settled_ties(detours.plan(trip))
   for plan in trade_offs(trip) {
-    expect_ties_settled(trip, plan.tree, trip.start, is_open)
-    expect_ties_settled(trip, plan_within(trip, plan.worst_case).tree, trip.start, is_open)
+    expect_direct_drives_and_settled_ties(plan)
+    expect_direct_drives_and_settled_ties(plan_within(trip, plan.worst_case))
   }
 }
 

@@ -3,8 +3,8 @@
 import detours { Chance, Plan, Road, Tree, Trip, plan_within, trade_offs }
 import system
 import ./helpers/maps { gate_map, rambling_trip, road, to_the_lake }
+import ./helpers/states { states_for_plan, states_for_trade_offs, states_within }
 import ./helpers/trees { arrive, give_up, look, prices }
-import ./limit { states_for_plan, states_for_trade_offs, states_within }
 
 fn town_behind_home() -> Trip {
   var roads: List<Road> = [
