@@ -8,7 +8,7 @@ test "a pass that's usually open is worth a look" {
 }
 
 // At 60%, both ways are expected to cost 50.
-test "a pass that's often closed isn't, and a tie goes to the lower worst case" {
+test "a pass that's often closed isn't worth a look, and a tie goes to the lower worst case" {
   expect plan(gate_map(Chance.percent(59))).tree == try_the_pass()
   expect plan(gate_map(Chance.percent(each(60, 61, 100)))).tree == arrive([valley])
 }

@@ -141,7 +141,7 @@ test "maps with side roads get their trade-offs, and the best plan under each ce
   for seed in 0..150 { expect_best(rambling_trip(seed, dearest)) }
 }
 
-test "those maps do have several trade-offs" {
+test "random maps often have several trade-offs" {
   sizes = List.filled_by(150, seed => detours.trade_offs(random_trip(seed, 50)).size)
   expect sizes.count(size => size >= 3) >= 15
 }

@@ -1,5 +1,6 @@
-// Compares `with_forecast` with a slow model that's written from the ticket. The model writes a
-// plan as a flat list of steps for each branch, and knows nothing of `Plan.from_tree`.
+// Compares `with_forecast` with a slow model that's written from the rules in README.md. It works
+// out each updated tree and refusal apart from the program, from a flat list of steps for each
+// branch. The prices that it expects come from following the old plan on every possible day.
 
 import detours { Chance, DrivenWithoutLooking, Ending, Fraction, Plan, Sighting, Tree, Trip }
 import random
@@ -47,8 +48,8 @@ fn keep_side(
   kept
 }
 
-// Takes out the first look that the ticket says to, wherever it is. Returns none if there isn't
-// one.
+// Takes out the first look that the new chance settles, or whose two sides are the same, wherever
+// it is. Returns none if there isn't one.
 fn without_one_look(scripts: [List<Step>], road: Int, closure: Chance) -> List<List<Step>>? {
   for script in scripts {
     for at, step in script {
@@ -173,7 +174,7 @@ test "hand-written plans are updated as the model says" {
   }
 }
 
-test "those plans do have looks whose sides are the same, or become so" {
+test "wandering plans often have looks whose sides are the same, or become so" {
   var always_same = 0, newly_same = 0
   for seed in 0..1000 {
     plan = written_by_hand(random_trip(seed, 50), seed)

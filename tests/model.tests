@@ -116,7 +116,7 @@ test "ties are settled by the rules, whatever the penalty" {
   }
 }
 
-test "those maps do make plans branch" {
+test "random maps often give plans with several branches" {
   sizes = List.filled_by(200, seed => detours.plan(random_trip(seed, 50)).branches.size)
   expect sizes.count(size => size >= 4) >= 20
 }

@@ -85,7 +85,7 @@ test "a pass isn't a side road if the trip starts beyond it" {
   expect prices(plan) == "(1130, 2775/4)"
 }
 
-test "nor is it if a one-way road leads on from it" {
+test "a pass isn't a side road if a one-way road leads on from it" {
   var trip = city_behind_home(2)
   trip.roads.push(Road { ..road("Top 0", "Lake", 10), is_one_way: true })
 
@@ -154,7 +154,7 @@ test "side roads change no request's prices or states" {
   for seed in 0..500 { expect_side_roads_are_free(rambling_trip(seed, dearest)) }
 }
 
-test "nor do they on any other such map" (seed: u32) {
+test "side roads change no request's prices or states, on a map from any seed" (seed: u32) {
   set_time_limit(120s)
   expect_side_roads_are_free(rambling_trip(seed, 20))
 }
