@@ -4,7 +4,7 @@ import detours { Chance, Plan, Road, Tree, Trip, plan_within, trade_offs }
 import system
 import ./helpers/maps { gate_map, rambling_trip, road, to_the_lake }
 import ./helpers/states { states_for_plan, states_for_trade_offs, states_within }
-import ./helpers/trees { arrive, give_up, look, prices }
+import ./helpers/trees { arrive, give_up, look, prices, try_the_pass }
 
 fn town_behind_home() -> Trip {
   var roads: List<Road> = [
@@ -77,6 +77,34 @@ test "dead ends at the start cost nothing" {
     expect plan.tree == look([0], 1, arrive([1]), arrive([0, 2])) and prices(plan) == "(70, 65/2)"
     expect trade_offs(trip, limit).map(prices) == ["(50, 50)", "(70, 65/2)"]
   }
+}
+
+// The gate map, and 22 other ways to the lake, each of whose second road is always closed.
+fn shut_ways_to_the_lake() -> Trip {
+  var trip = gate_map()
+  for at in 0..22 {
+    trip.roads.push(road("Home", "End {at}", 1, 1, 2))
+    trip.roads.push(road("End {at}", "Lake", 1, 1, 1))
+  }
+
+  trip
+}
+
+test "a road that's always closed can leave others as side roads" {
+  trip = shut_ways_to_the_lake()
+  plan = detours.plan(trip, max_states: 4)
+  expect plan.tree == try_the_pass() and prices(plan) == "(70, 65/2)"
+  expect plan_within(trip, 60, max_states: 100).tree == arrive([2])
+  expect trade_offs(trip, max_states: 100).map(prices) == ["(50, 50)", "(70, 65/2)"]
+}
+
+test "a side road is searched again once an update has opened the way on from it" {
+  plan = detours.plan(shut_ways_to_the_lake(), max_states: 4)
+  updated = plan.with_forecast(4, Chance.percent(0))
+  expect updated.tree == plan.tree and prices(updated) == prices(plan)
+
+  fresh = detours.plan(updated.trip)
+  expect fresh.tree == look([], 3, arrive([3, 4]), try_the_pass()) and prices(fresh) == "(70, 69/4)"
 }
 
 test "a pass isn't a side road if the trip starts beyond it" {
