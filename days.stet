@@ -10,11 +10,9 @@ import ./rules {
   are_independent, chance_of, dearest_cost, is_chance_of, route_cost, seen_closed, seen_open,
   total_chance, weighted_sum,
 }
+import ./state { Status }
 import ./tree { Branch, Sighting, Tree }
 import ./trip { Chance, Road, Trip }
-
-// What a traveler knows about a road.
-internal type Status = unseen | open | closed
 
 // How many of a road's cases fit its status.
 internal spec fn cases_of(closure: Chance, status: Status) -> Int {

@@ -3,7 +3,7 @@
 
 import ./atlas { destination }
 import ./days {
-  Status, days_with, is_lower_bound, look_splits_days, seeing_shares_days, sighting_shares_days,
+  days_with, is_lower_bound, look_splits_days, seeing_shares_days, sighting_shares_days,
   status_seen, total_cost,
 }
 import ./fraction { Ratio, same_value }
@@ -13,6 +13,7 @@ import ./rules {
   dearest_cost, end_of, far_end, fits, is_in_doubt, is_sure, is_well_formed, route_cost,
   seen_closed, seen_open,
 }
+import ./state { Status }
 import ./strategy { Game, Price, Strategy, link_status, with_status }
 import ./tree { Look, Sighting, Tree }
 import ./trip { Road, Trip }

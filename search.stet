@@ -11,14 +11,16 @@
 
 import big { Nat }
 import ./atlas { destination }
-import ./days { Status, is_lower_bound }
+import ./days { is_lower_bound }
 import ./fraction { Fraction, divide_exactly, reduced }
 import ./imitation { Imitation, no_tree_is_better, no_tree_is_within }
 import ./junctions { Junctions, Link, Way, is_within }
+import ./memo { Decision, Memo, Value }
 import ./rules { dearest_cost, fits, has_direct_drives, is_well_formed }
+import ./state { State, Status }
 import ./strategy {
-  Game, Price, best_move_is_unbeatable, floor_is_unbeatable, left_of, looking_is_unbeatable,
-  sure_cost_is_needed, tighter_is_unbeatable,
+  Game, best_move_is_unbeatable, floor_is_unbeatable, left_of, looking_is_unbeatable,
+  sure_cost_is_needed,
 }
 import ./trail { Trail }
 import ./tree { Look, Tree }
@@ -33,19 +35,6 @@ pub TooManyStates is Shown {
   }
 }
 
-// `known` has a status for each of the junctions' risks.
-type State { at: Size, known: List<Status> }
-
-// The expected cost is multiplied by `Search.scale`, which makes it a whole number.
-type Value { expected: Nat, worst: Int }
-
-type Choice = give_up | finish | look(Size) | drive_to(Size)
-type Decision { choice: Choice, value: Value }
-
-// The best decision within a budget. It's also the best within any smaller one that it fits, so the
-// search never has to count through budgets.
-type Compromise { budget: Int, decision: Decision }
-
 // A junction to drive to. It costs `cost` to get there, and at least `floor` to finish that way.
 type Stop { at: Size, cost: Int, floor: Int }
 
@@ -54,29 +43,18 @@ internal type Search {
   closures: List<Chance>,
   penalty: Int,
   scale: Nat,
-  decisions: Map<State, Decision> = Map(),
-  // For the budgets that a state's own decision doesn't fit, with the largest first.
-  compromises: Map<State, List<Compromise>> = Map(),
+  memo: Memo = Memo(),
   state_count: Size = 0,
   max_states: Size,
 }
   claim @game().is_valid() and @closures.size == @junctions.risks.size
 
   // No strategy is better than a value that has been worked out.
-  claim every state, decision in @decisions {
-    @game().is_unbeatable(decision.value.price(), state.at, state.known, none)
-  }
-  claim every state, list in @compromises {
-    every kept in list {
-      @game().is_unbeatable(kept.decision.value.price(), state.at, state.known, kept.budget)
-    }
-  }
+  claim @memo.is_sound(@game())
 
 spec fn Search.game(self) -> Game {
   Game { links: @junctions.links, closures: @closures, penalty: @penalty, scale: @scale.value() }
 }
-
-spec fn Value.price(self) -> Price { Price { expected: @expected.value(), worst: @worst } }
 
 // A tree, and what the search says that it costs.
 internal data Found { tree: Tree, expected_cost: Fraction, worst_case: Int }
@@ -168,50 +146,26 @@ internal fn Search.best_tree(edit self, trip: Trip, ceiling: Int?) -> Found fail
   Found { tree: @tree_from(start, ceiling, edit trail), expected_cost, worst_case: value.worst }
 }
 
-// allow(may-not-terminate): every second call at the latest has seen one more road.
-fn Search.value_of(edit self, state: State) -> Value {
-  proved require state.known.size == @closures.size
-  claim if succeeds {
-    @game().is_unbeatable(result.price(), state.at, state.known, none)
-  }
-
-  if @decisions.get(state) is some(decision) { return decision.value }
-
-  @count_states(1)
-  decision = @decide(state, none)
-  @decisions[state] = decision
-  decision.value
-}
-
-// allow(may-not-terminate): as for `value_of`.
+// Returns the best value within the budget, and searches for it unless it's remembered.
+// allow(may-not-terminate): every second search at the latest has seen one more road.
 fn Search.value_within(edit self, state: State, budget: Int?) -> Value {
   proved require state.known.size == @closures.size
   claim if succeeds {
     @game().is_unbeatable(result.price(), state.at, state.known, budget)
   }
 
-  unlimited = @value_of(state)
-  limit = budget else return unlimited
-  if unlimited.worst <= limit { return unlimited }
+  if @memo.recall(state, budget) is some(decision) { return decision.value }
 
-  if @compromise(state, limit) is some(kept) and kept.decision.value.worst <= limit {
-    value = kept.decision.value
-    proof tighter_is_unbeatable(@game(), value.price(), state.at, state.known, limit, kept.budget)
-    return value
+  // A state is first searched with no limit, since that answer serves every budget that it fits.
+  if budget is not none and not @memo.has(state) {
+    _ = @value_within(state, none)
+    return @value_within(state, budget)
   }
 
   @count_states(1)
-  decision = @decide(state, limit)
-  edit list = @compromises.get_or_insert(state, [])
-  at = list.partition_point(kept => kept.budget >= limit)
-  list.insert(at, Compromise { budget: limit, decision })
+  decision = @decide(state, budget)
+  @memo.remember(state, budget, decision)
   decision.value
-}
-
-// Returns the compromise for the nearest budget that's at least this one.
-fn Search.compromise(self, state: State, budget: Int) -> read Compromise? {
-  list = try @compromises.get(state)
-  list.get(list.partition_point(kept => kept.budget >= budget) - 1)
 }
 
 internal fn Search.count_states(edit self, count: Size) fails TooManyStates {
@@ -431,7 +385,8 @@ fn Search.tree_from(self, state: State, budget: Int?, edit trail: Trail) -> Tree
     if @junctions.atlas.is_of(trip) { has_direct_drives(trip.roads, result) }
   }
 
-  var tree = match @choice_at(state, budget) {
+  decision = @memo.recall(state, budget) else panic("a state that's chosen has been searched")
+  var tree = match decision.choice {
     :give_up => Tree { then: :give_up }
     :finish => @finish_from(state)
     :drive_to(to) => {
@@ -456,16 +411,6 @@ fn Search.tree_from(self, state: State, budget: Int?, edit trail: Trail) -> Tree
   tree
 }
 
-fn Search.choice_at(self, state: State, budget: Int?) -> Choice {
-  unlimited = @decisions.get(state) else panic("a state that's chosen has been searched")
-  if budget is some(limit) and unlimited.value.worst > limit {
-    @compromise(state, limit)?.decision.choice
-      else panic("a budget that's reached has been searched")
-  } else {
-    unlimited.choice
-  }
-}
-
 fn Search.finish_from(self, state: State) -> Tree {
   proved require state.known.size == @closures.size
 
@@ -477,21 +422,6 @@ fn after(budget: Int?, paid: Int) -> Int? { budget.map(limit => limit - paid) }
 
 fn Search.certain(self, cost: Int) -> Value {
   Value { expected: @scale.mul(nat(cost)), worst: cost }
-}
-
-fn Value.add(self, other: Value) -> Value {
-  Value { expected: @expected.add(other.expected), worst: @worst + other.worst }
-}
-
-fn Value.is_better_than(self, other: Value) -> Bool {
-  order = @expected.compare(other.expected)
-  order < 0 or (order == 0 and @worst < other.worst)
-}
-
-fn State.having_seen(self, risk: Size, status: Status) -> State {
-  var next = copy self
-  next.known[risk] = status
-  next
 }
 
 fn status_of(link: Link, known: [Status]) -> Status {

@@ -2,9 +2,10 @@
 // better than its answer. The lemmas here are the reasons why it may skip so many of them.
 
 import ./atlas { destination }
-import ./days { Status, cases_of, day_count, seeing_shares_days, seeing_splits_days }
+import ./days { cases_of, day_count, seeing_shares_days, seeing_splits_days }
 import ./junctions { Link, Way, is_no_shortcut, is_within }
 import ./rules { fits }
+import ./state { Status }
 import ./trip { Chance }
 
 // All that a strategy's price depends on. There's a closure for each risk.
