@@ -9,6 +9,8 @@
 // ceiling. A budget of none has no limit. The traveler only goes where they could still finish
 // within it if every unseen road were closed.
 
+part bounds
+
 import big { Nat }
 import ./atlas { destination }
 import ./days { is_lower_bound }
@@ -270,26 +272,6 @@ fn Search.value_of_look(edit self, state: State, risk: Size, budget: Int?) -> Va
     if_closed.price(),
   )
   value
-}
-
-// Returns the least that the rest of the trip could cost from each junction, which is what it would
-// cost if every unseen road were open.
-fn Search.floors(self, known: [Status]) -> List<Int> {
-  proved require known.size == @closures.size
-  claim @game().are_floors(result, known)
-
-  ways = @junctions.ways(destination, :to_origin, link => status_of(link, known) != :closed)
-  ways.map(way => min(way?.cost else @penalty, @penalty))
-}
-
-// Returns the lowest worst case from each junction, which is what the rest of the trip would cost
-// if every unseen road were closed.
-fn Search.sure_costs(self, known: [Status]) -> List<Int> {
-  proved require known.size == @closures.size
-  claim @game().are_sure_costs(result, known) and result.size == @junctions.all.size
-
-  ways = @junctions.ways(destination, :to_origin, link => status_of(link, known) == :open)
-  ways.map(way => min(way?.cost else @penalty, @penalty))
 }
 
 // Returns the cheapest way to each junction by roads that are known to be open.
