@@ -9,7 +9,7 @@
 // ceiling. A budget of none has no limit. The traveler only goes where they could still finish
 // within it if every unseen road were closed.
 
-part bounds
+part bounds, retrace
 
 import big { Nat }
 import ./atlas { destination }
@@ -357,46 +357,6 @@ fn Search.has_unseen(self, at: Size, known: [Status]) -> Bool {
 
 fn Search.is_unseen(self, link: Size, known: [Status]) -> Bool {
   status_of(@junctions.links[link], known) == :unseen
-}
-
-// Writes out the decisions that follow from a state that has been searched.
-// allow(may-not-terminate): it retraces calls of `value_within` that have returned.
-fn Search.tree_from(self, state: State, budget: Int?, edit trail: Trail) -> Tree {
-  proved require state.known.size == @closures.size
-  claim every trip: Trip {
-    if @junctions.atlas.is_of(trip) { has_direct_drives(trip.roads, result) }
-  }
-
-  decision = @memo.recall(state, budget) else panic("a state that's chosen has been searched")
-  var tree = match decision.choice {
-    :give_up => Tree { then: :give_up }
-    :finish => @finish_from(state)
-    :drive_to(to) => {
-      ways = @ways_to_stops(state)
-      way = ways[to] else panic("a junction that's driven to has a way")
-      stop = State { at: to, known: copy state.known }
-      var rest = @tree_from(stop, after(budget, way.cost), edit trail)
-      rest.route = @junctions.route_to(to, ways) + rest.route
-      rest
-    }
-    :look(risk) => {
-      if_open = @tree_from(state.having_seen(risk, :open), budget, edit trail)
-      if_closed = @tree_from(state.having_seen(risk, :closed), budget, edit trail)
-
-      // A look that changes nothing is left out.
-      if if_open == if_closed { return if_open }
-      return Tree { then: :look(Look { road: @junctions.risks[risk], if_open, if_closed }) }
-    }
-  }
-
-  trail.straighten(@junctions.atlas, state.at, edit tree.route)
-  tree
-}
-
-fn Search.finish_from(self, state: State) -> Tree {
-  proved require state.known.size == @closures.size
-
-  Tree { route: @junctions.route_to(destination, @open_ways(state)), then: :arrive }
 }
 
 // What's left of a budget once this much has been paid.
