@@ -1,33 +1,37 @@
-// Gives each place on a map a number, called its node, so that later steps needn't look up names.
-// A place that only side roads lead to shares the node of the place that it hangs from. That turns
-// each side road into a loop, which the search never sees.
+// Turns a map's places into *nodes*, which are what the search works with. A place that only side
+// roads lead to shares the node of the place that it hangs from, and every other has its own.
+//
+// A road is *left out* if it can't take the traveler from one node to another. That's so of a road
+// that loops back, a side road and a road that's always closed. The search never sees those.
 
+import ./places { PlacePair, Places }
 import ./side_roads { anchors_of }
-import ./trip { Road, Trip }
+import ./trip { Trip }
 
-// The numbers of a road's two places.
-internal data Ends { from: Size, to: Size }
+// The two different nodes that a road joins.
+internal data Ends { from: u32, to: u32 }
 
-// A road that leads from a node to the same one gets the traveler no further.
-internal fn Ends.is_loop(self) -> Bool { @from == @to }
-
-// The destination is always the first node.
+// The destination's node, which is always the first.
 internal const destination = 0
 
-// `ends` has the nodes of each road, where one that's always closed counts as a loop. The junctions
-// are the lowest nodes: the destination, the start, and the ends of the other uncertain roads.
+// `ends` has each road's nodes, or none if it's left out, and `start` is the start's node. The
+// junctions are the lowest nodes: the destination, the start, and the ends of the uncertain roads.
 internal type Atlas {
-  internal readonly ends: List<Ends>,
+  internal readonly ends: List<Ends?>,
   internal readonly start: Size,
   internal readonly junction_count: Size,
   internal readonly node_count: Size,
-  places: ProofOnly<Map<Text, Size>>,
-  nodes: ProofOnly<List<Size>>,
+  places: ProofOnly<Places>,
+  numbering: ProofOnly<Numbering>,
 }
 
-internal spec fn Atlas.node(self, place: Str) -> Int {
-  @nodes.get(@places.get(place) else destination) else destination
+internal spec fn Atlas.node(self, name: Str) -> Int {
+  place = @places.number(name) else return destination
+  @numbering.node(place) else destination
 }
+
+// A road's nodes, or none if it's left out.
+internal spec fn Atlas.ends_of(self, number: Int) -> Ends? { try @ends.get(number) }
 
 internal spec fn Atlas.is_of(self, trip: Trip) -> Bool {
   @node(trip.destination) == destination
@@ -35,11 +39,14 @@ internal spec fn Atlas.is_of(self, trip: Trip) -> Bool {
     and @start < @junction_count
     and @ends.size == trip.roads.size
     and every number, road in trip.roads {
-      Ends { from, to } = @ends[number]
-      if road.closure.times < road.closure.out_of or from != to {
-        from == @node(road.from)
-          and to == @node(road.to)
-          and if road.closure.times > 0 and from != to { max(from, to) < @junction_count }
+      (from, to) = (@node(road.from), @node(road.to))
+      if @ends[number] is some(ends) {
+        ends.from == from
+          and ends.to == to
+          and from != to
+          and if road.closure.times > 0 { max(from, to) < @junction_count }
+      } else {
+        road.closure.times == road.closure.out_of or from == to
       }
     }
 }
@@ -47,75 +54,40 @@ internal spec fn Atlas.is_of(self, trip: Trip) -> Bool {
 internal fn Atlas.of(trip: Trip) -> Atlas {
   claim result.is_of(trip)
 
-  // Places are first numbered as they're met, since it isn't yet known which are junctions.
-  var places = Map<Text, Size>()
-  _ = number_of(edit places, trip.destination)
-  start = number_of(edit places, trip.start)
+  places = Places.of(trip)
+  var numbering = Numbering { anchors: anchors_of(places), nodes: List.filled(places.count, none) }
 
-  var ends = List.filled(trip.roads.size, Ends { from: destination, to: destination })
+  // The junctions get their nodes first.
+  _ = numbering.add(places.destination)
+  start = numbering.add(places.start)
   for number, road in trip.roads {
-    invariant places.get(trip.destination) == destination and places.get(trip.start) == start
-    invariant every earlier in 0..number { are_ends_of(ends[earlier], trip.roads[earlier], places) }
-    invariant every later in number..ends.size { ends[later].is_loop() }
-
-    if road.is_always_closed() { continue }
-    from = number_of(edit places, road.from)
-    ends[number] = Ends { from, to: number_of(edit places, road.to) }
-  }
-
-  anchors = anchors_of(ends, places.size, start)
-  var numbering = Numbering { anchors, nodes: List.filled(places.size, none) }
-  numbering.add(destination)
-  numbering.add(start)
-  for number, road in trip.roads {
-    invariant numbering.node(destination) == destination and numbering.node(start) is not none
+    invariant numbering.node(places.destination) == destination
+    invariant numbering.node(places.start) == start
     invariant every earlier in 0..number {
-      if trip.roads[earlier].is_uncertain() { numbering.has_ends(ends[earlier]) }
+      if trip.roads[earlier].is_uncertain() { numbering.has_ends(places.pairs[earlier]) }
     }
 
-    if road.is_uncertain() { numbering.add_ends(ends[number]) }
+    if road.is_uncertain() { _ = numbering.add_ends(places.pairs[number]) }
   }
 
   junction_count = numbering.count
   spec junctions = numbering
-  for pair in ends {
+  var ends = List<Ends?>.filled(trip.roads.size, none)
+  for number, pair in places.pairs {
     invariant numbering.extends(junctions)
+    invariant every earlier in 0..number { numbering.gives(places.pairs[earlier], ends[earlier]) }
 
-    numbering.add_ends(pair)
+    ends[number] = numbering.add_ends(pair)
   }
-
-  nodes =
-    numbering.anchors.map(anchor => numbering.nodes[anchor] else panic("an anchor has a node"))
-  spec place_ends = ends
-  for edit pair in ends { pair = Ends { from: nodes[pair.from], to: nodes[pair.to] } }
-
-  prove every number, pair in place_ends {
-    nodes.get(pair.from) == ends[number].from and nodes.get(pair.to) == ends[number].to
-  }
-
-  prove every place, node in nodes { numbering.node(place) == node }
 
   Atlas {
     ends,
-    start: nodes[start],
+    start,
     junction_count,
     node_count: numbering.count,
     places: proof_only(places),
-    nodes: proof_only(nodes),
+    numbering: proof_only(numbering),
   }
-}
-
-spec fn are_ends_of(ends: Ends, road: Road, places: Map<Text, Size>) -> Bool {
-  if road.is_always_closed() {
-    ends.is_loop()
-  } else {
-    places.get(road.from) == ends.from and places.get(road.to) == ends.to
-  }
-}
-
-fn number_of(edit places: Map<Text, Size>, name: Str) -> Size {
-  next = places.size
-  places.get_or_insert(name, next)
 }
 
 // Gives the anchors of places their nodes, in the order that the places are added.
@@ -124,11 +96,23 @@ type Numbering { anchors: List<Size>, nodes: List<Size?>, count: Size = 0 }
     if found is some(node) { node < @count }
   }
 
+  // No two anchors share a node.
+  claim every later in 0..@nodes.size {
+    every earlier in 0..later { @nodes[later] is none or @nodes[earlier] != @nodes[later] }
+  }
+
 spec fn Numbering.node(self, place: Int) -> Size? { try @nodes.get(try @anchors.get(place)) }
 
-spec fn Numbering.has_ends(self, ends: Ends) -> Bool {
-  @anchors.get(ends.from) == @anchors.get(ends.to)
-    or (@node(ends.from) is not none and @node(ends.to) is not none)
+spec fn Numbering.has_ends(self, road: PlacePair?) -> Bool {
+  PlacePair { from, to } = road else return true
+  @anchors.get(from) == @anchors.get(to) or (@node(from) is not none and @node(to) is not none)
+}
+
+// These are the nodes of the road's places, or none if it's left out.
+spec fn Numbering.gives(self, road: PlacePair?, found: Ends?) -> Bool {
+  PlacePair { from, to } = road else return found is none
+  if @anchors.get(from) == @anchors.get(to) { return found is none }
+  found is some(ends) and @node(from) == ends.from and @node(to) == ends.to
 }
 
 spec fn Numbering.extends(self, earlier: Numbering) -> Bool {
@@ -137,16 +121,19 @@ spec fn Numbering.extends(self, earlier: Numbering) -> Bool {
     and every anchor, node in earlier.nodes { node is none or @nodes[anchor] == node }
 }
 
-fn Numbering.add(edit self, place: Size) {
-  edit node = @nodes[@anchors[place]]
-  if node is not none { return }
-  node = @count
+// Returns a place's node, which is the next one unless its anchor already has one.
+fn Numbering.add(edit self, place: Size) -> Size {
+  anchor = @anchors[place]
+  if @nodes[anchor] is some(node) { return node }
+  @nodes[anchor] = @count
   @count += 1
+  @count - 1
 }
 
-// A side road is skipped, so that it can't change the order, which decides how ties go.
-fn Numbering.add_ends(edit self, ends: Ends) {
-  if @anchors[ends.from] == @anchors[ends.to] { return }
-  @add(ends.from)
-  @add(ends.to)
+// Returns a road's nodes, or none if it's left out. Such a road adds no node, so that it can't
+// change their order, which decides how ties go.
+fn Numbering.add_ends(edit self, road: PlacePair?) -> Ends? {
+  PlacePair { from, to } = try road
+  if @anchors[from] == @anchors[to] { return none }
+  Ends { from: u32(@add(from)), to: u32(@add(to)) }
 }

@@ -47,7 +47,7 @@ spec fn Imitation.keeps_up(self, leg: Leg, here: Str) -> Bool {
         and (leg.route.is_empty() or not @is_junction(@node(here)))))
 }
 
-// The strategy knows what the tree has seen, apart from loops.
+// The strategy knows what the tree has seen, apart from roads that are left out.
 spec fn Imitation.knows(self, known: [Status], seen: [Sighting]) -> Bool {
   known.size == @junctions.risks.size and every risk, number in @junctions.risks {
     (if is_in_doubt(@trip.roads, number, seen) { known[risk] == :unseen })
@@ -55,8 +55,9 @@ spec fn Imitation.knows(self, known: [Status], seen: [Sighting]) -> Bool {
   }
 }
 
-spec fn Imitation.is_loop(self, number: Int) -> Bool {
-  @junctions.atlas.ends.get(number) is some(ends) and ends.from == ends.to
+// The road loops back, is a side road or is always closed, so no strategy has a link for it.
+spec fn Imitation.is_left_out(self, number: Int) -> Bool {
+  @junctions.atlas.ends_of(number) is none
 }
 
 spec fn Imitation.is_link_of(self, link: Link, number: Int) -> Bool {
@@ -118,7 +119,7 @@ spec fn Imitation.of(
   if leg.start == destination { return :arrive }
   if tree.route.get(done) is some(number) {
     next = far_end(@trip.roads, number, here) else return :give_up
-    if @is_loop(number) { return @of(tree, done + 1, next, leg, known) }
+    if @is_left_out(number) { return @of(tree, done + 1, next, leg, known) }
 
     longer = Leg { start: leg.start, route: leg.route + [number] }
     if not @is_junction(@node(next)) { return @of(tree, done + 1, next, longer, known) }
@@ -129,8 +130,9 @@ spec fn Imitation.of(
 
   :look(look) = tree.then else return :give_up
 
-  // Looking at a loop is like tossing a coin, so it's no worse always to take the cheaper side.
-  if @is_loop(look.road) {
+  // Looking at a road that's left out is like tossing a coin, so it's no worse always to take the
+  // cheaper side.
+  if @is_left_out(look.road) {
     heads = @of(look.if_open, 0, here, leg, known)
     tails = @of(look.if_closed, 0, here, leg, known)
     return if @game.total(heads, known) <= @game.total(tails, known) { heads } else { tails }
@@ -160,13 +162,13 @@ spec fn Imitation.matches(
       <= (extra * days + total_cost(@trip, tree, seen)) * @game.days(known)
 }
 
-// An uncertain road that isn't a loop can only be entered at a junction, where it's a link.
+// An uncertain road that isn't left out can only be entered at a junction, where it's a link.
 proof fn risk_has_link(imitation: Imitation, leg: Leg, here: Str, number: Int) {
   spec roads = imitation.trip.roads
 
   require imitation.is_valid(), imitation.keeps_up(leg, here), leg.start != destination
   require is_in_doubt(roads, number, []), far_end(roads, number, here) is not none
-  require not imitation.is_loop(number)
+  require not imitation.is_left_out(number)
 
   claim leg.route.is_empty() and leg.start == imitation.node(here)
   claim far_end(roads, number, here) is some(next)
@@ -179,7 +181,8 @@ proof fn risk_has_link(imitation: Imitation, leg: Leg, here: Str, number: Int) {
     }
 }
 
-// A loop leaves the leg as it is. Any other road makes it longer, or ends it where a link leads.
+// A road that's left out doesn't change the leg. Any other makes it longer, or ends it where a link
+// leads.
 proof fn drive_is_imitated(
   imitation: Imitation,
   leg: Leg,
@@ -197,7 +200,7 @@ proof fn drive_is_imitated(
     every sighting in seen { is_in_doubt(roads, sighting.road, []) }
   require is_sure(roads, number, seen), far_end(roads, number, here) == next
 
-  claim if imitation.is_loop(number) {
+  claim if imitation.is_left_out(number) {
     imitation.keeps_up(leg, next)
   } else if not imitation.is_junction(imitation.node(next)) {
     imitation.keeps_up(longer, next)
@@ -205,7 +208,7 @@ proof fn drive_is_imitated(
     imitation.can_end_leg(longer, next, known)
   }
 
-  if imitation.is_loop(number) { return }
+  if imitation.is_left_out(number) { return }
   if is_sure(roads, number, []) {
     unfold covers_legs(
       imitation.trip, imitation.junctions.atlas, imitation.junctions.links, leg.start,
@@ -279,7 +282,7 @@ proof fn leg_is_imitated(
   costs_its_route(trip, tree, seen)
 }
 
-// If each side of a look at a loop is imitated, the cheaper of the two does for the whole.
+// If each side of a look at a road that's left out is imitated, the cheaper does for the whole.
 proof fn toss_is_imitated(
   imitation: Imitation,
   tree: Tree,
@@ -442,7 +445,7 @@ proof fn tree_is_imitated(
       drive_is_imitated(imitation, leg, here, number, next, known, seen)
       longer = Leg { start: leg.start, route: leg.route + [number] }
       paid = route_cost(trip.roads, tree.route[..done + 1])
-      if imitation.is_loop(number) {
+      if imitation.is_left_out(number) {
         tree_is_imitated(imitation, tree, start, done + 1, next, leg, known, seen)
       } else if imitation.is_junction(imitation.node(next)) {
         fresh = Leg { start: imitation.node(next), route: [] }
@@ -455,7 +458,7 @@ proof fn tree_is_imitated(
     }
   } else if tree.then is :look(look) {
     (open, closed) = (seen + [seen_open(look)], seen + [seen_closed(look)])
-    if imitation.is_loop(look.road) {
+    if imitation.is_left_out(look.road) {
       tree_is_imitated(imitation, look.if_open, here, 0, here, leg, known, open)
       tree_is_imitated(imitation, look.if_closed, here, 0, here, leg, known, closed)
       heads = imitation.of(look.if_open, 0, here, leg, known)

@@ -20,8 +20,8 @@ internal data Link { from: Size, to: Size, cost: Int, route: Route, risk: Size? 
 // The links that begin and end at a junction, as indexes in `Junctions.links`.
 internal data Junction { exits: List<Size> = [], entries: List<Size> = [] }
 
-// `risks` has the numbers of the uncertain roads that aren't loops. No link leaves the destination,
-// since the trip ends there.
+// `risks` has the numbers of the uncertain roads that the atlas hasn't left out. No link leaves the
+// destination, since the trip ends there.
 internal type Junctions {
   internal readonly all: List<Junction>,
   internal readonly links: List<Link>,
@@ -61,7 +61,7 @@ internal spec fn Junctions.covers(self, trip: Trip) -> Bool {
 }
 
 spec fn is_risk(roads: [Road], atlas: Atlas, number: Int) -> Bool {
-  is_in_doubt(roads, number, []) and atlas.ends.get(number) is some(ends) and ends.from != ends.to
+  is_in_doubt(roads, number, []) and atlas.ends_of(number) is not none
 }
 
 internal fn Junctions.of(trip: Trip) -> Junctions {
@@ -73,8 +73,8 @@ internal fn Junctions.of(trip: Trip) -> Junctions {
     invariant every earlier in risks { earlier < number and is_risk(trip.roads, atlas, earlier) }
     invariant covers_risks(trip.roads[..number], atlas, links, risks)
 
-    if not road.is_uncertain() or atlas.ends[number].is_loop() { continue }
-    Ends { from, to } = atlas.ends[number]
+    if not road.is_uncertain() { continue }
+    Ends { from, to } = atlas.ends[number] else continue
     link = Link { from, to, cost: road.cost, route: routes.add([number]), risk: risks.size }
     links.push(link)
     if not road.is_one_way { links.push(Link { ..link, from: to, to: from }) }
@@ -208,8 +208,8 @@ fn sure_links(trip: Trip, atlas: Atlas, edit routes: Routes) -> List<Link> {
     invariant edges.size == road_of_edge.size
     invariant has_edges(trip.roads[..number], atlas, edges, road_of_edge)
 
-    if not road.is_always_open() or atlas.ends[number].is_loop() { continue }
-    Ends { from, to } = atlas.ends[number]
+    if not road.is_always_open() { continue }
+    Ends { from, to } = atlas.ends[number] else continue
     edges.push((from, to))
     road_of_edge.push(number)
     if road.is_one_way { continue }

@@ -5,14 +5,14 @@ import ./junctions { Link }
 import ./rules { is_sure, route_cost }
 import ./trip { Road, Trip }
 
-// What a traveler has driven since they were last at a junction, apart from loops.
+// What a traveler has driven since they were last at a junction, apart from roads that the atlas
+// leaves out.
 internal spec data Leg { start: Int, route: [Int] }
 
-// The other node that a road leads to, or none if it's a loop or can't be entered here.
+// The other node that a road leads to, or none if it's left out or can't be entered here.
 internal spec fn far_node(roads: [Road], atlas: Atlas, number: Int, here: Int) -> Int? {
   road = try roads.get(number)
-  ends = try atlas.ends.get(number)
-  if ends.from == ends.to { return none }
+  ends = try atlas.ends_of(number)
   if here == ends.from { return ends.to }
   if here == ends.to and not road.is_one_way { return ends.from }
   none
@@ -69,12 +69,10 @@ internal spec fn covers_risk(
   }
 }
 
-// Each uncertain road but a loop has a link for each way that it can be driven.
+// Each uncertain road that isn't left out has a link for each way that it can be driven.
 internal spec fn covers_risks(roads: [Road], atlas: Atlas, links: [Link], risks: [Int]) -> Bool {
   every number, road in roads {
-    if 0 < road.closure.times < road.closure.out_of
-        and atlas.ends.get(number) is some(ends)
-        and ends.from != ends.to {
+    if 0 < road.closure.times < road.closure.out_of and atlas.ends_of(number) is some(ends) {
       covers_risk(links, risks, number, road.cost, ends.from, ends.to)
         and (road.is_one_way or covers_risk(links, risks, number, road.cost, ends.to, ends.from))
     }
@@ -98,7 +96,7 @@ internal spec fn has_edge(
   }
 }
 
-// Each sure road but a loop has an edge for each way that it can be driven.
+// Each sure road that isn't left out has an edge for each way that it can be driven.
 internal spec fn has_edges(
   roads: [Road],
   atlas: Atlas,
@@ -106,7 +104,7 @@ internal spec fn has_edges(
   road_of_edge: [Int],
 ) -> Bool {
   every number, road in roads {
-    if road.closure.times == 0 and atlas.ends.get(number) is some(ends) and ends.from != ends.to {
+    if road.closure.times == 0 and atlas.ends_of(number) is some(ends) {
       has_edge(edges, road_of_edge, number, ends.from, ends.to)
         and (road.is_one_way or has_edge(edges, road_of_edge, number, ends.to, ends.from))
     }
@@ -120,7 +118,7 @@ internal spec fn reaches(costs: [Int?], node: Int, limit: Int) -> Bool {
 // No sure road is a shortcut to these costs, which are from one node to each of the others.
 internal spec fn are_cheapest(trip: Trip, atlas: Atlas, costs: [Int?]) -> Bool {
   every number, road in trip.roads {
-    if road.closure.times == 0 and atlas.ends.get(number) is some(ends) and ends.from != ends.to {
+    if road.closure.times == 0 and atlas.ends_of(number) is some(ends) {
       is_relaxed(costs, exit_node(atlas, ends.from), ends.to, road.cost, trip.penalty)
         and (road.is_one_way
           or is_relaxed(costs, exit_node(atlas, ends.to), ends.from, road.cost, trip.penalty))

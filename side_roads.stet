@@ -4,19 +4,19 @@
 // if all roads are two-way. Whoever drives one has to give up, or come back to the place where they
 // left those routes, and nothing that they see on the way says anything about the other roads.
 
-import ./atlas { Ends, destination }
+import ./places { PlacePair, Places }
 
 // Returns each place's *anchor*. A place on such a route is its own, and any other has the one that
 // it hangs from, or the destination if it's cut off. So a road is a side road just if its two ends
 // have the same anchor.
 //
 // `graph.dominators` can find these too, but it slows the plan for a large map by a tenth or more.
-internal fn anchors_of(roads: [Ends], place_count: Size, start: Size) -> List<Size> {
-  var anchors = List<Size>.filled(place_count, destination)
-  if start == destination { return anchors }
+internal fn anchors_of(places: Places) -> List<Size> {
+  var anchors = List<Size>.filled(places.count, places.destination)
+  if places.start == places.destination { return anchors }
 
-  anchors[start] = start
-  visits = walk(roads, place_count, start)
+  anchors[places.start] = places.start
+  visits = walk(places)
   for visit in visits[2..] {
     // A route can go on from the parent to here only if there's another way back, past the parent.
     parent = visits[visit.parent].place
@@ -32,10 +32,10 @@ internal fn anchors_of(roads: [Ends], place_count: Size, start: Size) -> List<Si
 type Visit { place: u32, parent: u32, earliest: u32 }
 
 // Walks the map depth first, as if a road had led from the destination to the start.
-fn walk(roads: [Ends], place_count: Size, start: Size) -> List<Visit> {
-  var exits = Exits.of(roads, place_count)
-  var visits = List<Visit>(), visit_of = List<u32?>.filled(place_count, none)
-  for place in [destination, start] {
+fn walk(places: Places) -> List<Visit> {
+  var exits = Exits.of(places)
+  var visits = List<Visit>(), visit_of = List<u32?>.filled(places.count, none)
+  for place in [places.destination, places.start] {
     visit_of[place] = u32(visits.size)
     visits.push(Visit { place: u32(place), parent: 0, earliest: 0 })
   }
@@ -43,7 +43,7 @@ fn walk(roads: [Ends], place_count: Size, start: Size) -> List<Visit> {
   var at: u32 = 1
   while at > 0 {
     Visit { place, parent, earliest } = visits[at]
-    next = exits.follow_next(roads, place) else {
+    next = exits.follow_next(place) else {
       visits[parent].earliest = min(visits[parent].earliest, earliest)
       at = parent
       continue
@@ -61,23 +61,25 @@ fn walk(roads: [Ends], place_count: Size, start: Size) -> List<Visit> {
   visits
 }
 
-// The ways out of each place that haven't been followed, as linked lists. Road n is exit 2n from
-// its first place, and exit 2n + 1 from its second.
-type Exits { first: List<u32?>, after: List<u32?> }
+// The ways out of each place that haven't been followed, as linked lists of indexes in `all`.
+type Exits { first: List<u32?>, all: List<Exit> }
+type Exit { to: u32, next: u32? }
 
-fn Exits.of(roads: [Ends], place_count: Size) -> Exits {
-  var first = List<u32?>.filled(place_count, none), after = List<u32?>.filled(2 * roads.size, none)
-  for number, ends in roads {
-    after[2 * number] = replace(edit first[ends.from], u32(2 * number))
-    after[2 * number + 1] = replace(edit first[ends.to], u32(2 * number + 1))
+fn Exits.of(places: Places) -> Exits {
+  var first = List<u32?>.filled(places.count, none), all = List<Exit>()
+  all.reserve(2 * places.pairs.size)
+  for pair in places.pairs {
+    PlacePair { from, to } = pair else continue
+    all.push(Exit { to, next: replace(edit first[from], u32(all.size)) })
+    all.push(Exit { to: from, next: replace(edit first[to], u32(all.size)) })
   }
 
-  Exits { first, after }
+  Exits { first, all }
 }
 
 // Removes one of a place's exits, and returns where it leads.
-fn Exits.follow_next(edit self, roads: [Ends], place: Size) -> Size? {
-  exit = try @first[place]
-  @first[place] = @after[exit]
-  if exit % 2 == 0 { roads[exit / 2].to } else { roads[exit / 2].from }
+fn Exits.follow_next(edit self, place: Size) -> Size? {
+  exit = @all[try @first[place]]
+  @first[place] = exit.next
+  exit.to
 }

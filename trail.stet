@@ -29,7 +29,8 @@ internal fn Trail.straighten(edit self, atlas: Atlas, start: Size, edit route: L
     invariant every step in 0..=kept { @positions.get(@nodes[step]) == step }
     invariant every step in 0..kept { joins(atlas, route[step], @nodes[step], @nodes[step + 1]) }
 
-    here = other_end(atlas.ends[route[at]], here)
+    ends = atlas.ends[route[at]] else panic("the search drives no road that's left out")
+    here = other_end(ends, here)
     position = @positions[here]
     if position <= kept and @nodes[position] == here {
       kept = position
@@ -57,7 +58,7 @@ fn other_end(ends: Ends, here: Size) -> Size {
 
 // The road is between these two nodes, in one direction or the other.
 spec fn joins(atlas: Atlas, number: Int, one: Int, other: Int) -> Bool {
-  Ends { from, to } = atlas.ends.get(number) else return false
+  Ends { from, to } = atlas.ends_of(number) else return false
   (from == one and to == other) or (from == other and to == one)
 }
 
