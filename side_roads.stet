@@ -3,8 +3,15 @@
 // A *side road* is on no route from the start to the destination that passes each place once, even
 // if all roads are two-way. Whoever drives one has to give up, or come back to the place where they
 // left those routes, and nothing that they see on the way says anything about the other roads.
+//
+// To find them, *pretend* that one more road leads from the destination to the start. It makes each
+// such route into a ring, and a depth-first walk that begins by that road finds what's on a ring.
 
 import ./places { PlacePair, Places }
+
+// The walk's first two visits, which are the two ends of the pretend road.
+const destination_visit = 0
+const start_visit = 1
 
 // Returns each place's *anchor*. A place on such a route is its own, and any other has the one that
 // it hangs from, or the destination if it's cut off. So a road is a side road just if its two ends
@@ -17,7 +24,7 @@ internal fn anchors_of(places: Places) -> List<Size> {
 
   anchors[places.start] = places.start
   visits = walk(places)
-  for visit in visits[2..] {
+  for visit in visits[start_visit + 1..] {
     // A route can go on from the parent to here only if there's another way back, past the parent.
     parent = visits[visit.parent].place
     is_on_a_route = anchors[parent] == parent and visit.earliest < visit.parent
@@ -31,17 +38,18 @@ internal fn anchors_of(places: Places) -> List<Size> {
 // here, or from a place that was reached through here. Both are indexes in the list of visits.
 type Visit { place: u32, parent: u32, earliest: u32 }
 
-// Walks the map depth first, as if a road had led from the destination to the start.
+// Walks the map depth first from the start, having come by the pretend road. The walk ends when it
+// would go back that way, so it never reaches what lies beyond the destination.
 fn walk(places: Places) -> List<Visit> {
   var exits = Exits.of(places)
   var visits = List<Visit>(), visit_of = List<u32?>.filled(places.count, none)
   for place in [places.destination, places.start] {
     visit_of[place] = u32(visits.size)
-    visits.push(Visit { place: u32(place), parent: 0, earliest: 0 })
+    visits.push(Visit { place: u32(place), parent: destination_visit, earliest: destination_visit })
   }
 
-  var at: u32 = 1
-  while at > 0 {
+  var at: u32 = start_visit
+  while at != destination_visit {
     Visit { place, parent, earliest } = visits[at]
     next = exits.follow_next(place) else {
       visits[parent].earliest = min(visits[parent].earliest, earliest)
