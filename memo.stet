@@ -41,30 +41,34 @@ spec fn is_best(game: Game, decision: Decision, state: State, budget: Int?) -> B
 
 internal fn Memo.new() -> Memo { Memo { unlimited: Map(), compromises: Map() } }
 
-// Whether the state has been searched with no limit. Until it has, nothing is recalled for it.
-internal fn Memo.has(self, state: State) -> Bool { @unlimited.has(state) }
+// The decision that serves a budget, or else the budget that the state has to be searched with
+// next.
+internal type Recall = found(read Decision) | needs_search(Int?)
 
-// Returns the decision that serves a budget, or none if that takes a search. The best decision for
-// a budget is also the best for any smaller one that it fits, so the search never has to count
-// through budgets.
+// The best decision for a budget is also the best for any smaller one that it fits, so the search
+// never has to count through budgets. For the same reason, a state is first searched with no limit.
 //
-// Pricing a tree and writing it out both ask this, so that the tree is the one that was priced. An
-// answer never changes, since a decision is only added for a budget that had none.
-internal fn Memo.recall(self, state: State, budget: Int?) -> read Decision? {
+// Pricing a tree and writing it out both ask this, so that the tree is the one that was priced.
+// What's found never changes, since a decision is only added for a budget that had none.
+internal fn Memo.recall(self, state: State, budget: Int?) -> Recall {
   claim every game: Game {
-    if @is_sound(game) and result is some(decision) { is_best(game, decision, state, budget) }
+    if @is_sound(game) and result is :found(decision) { is_best(game, decision, state, budget) }
   }
 
-  unlimited = try @unlimited.get(state)
-  limit = budget else return unlimited
-  if unlimited.value.worst <= limit { return unlimited }
+  unlimited = @unlimited.get(state) else return :needs_search(none)
+  limit = budget else return :found(unlimited)
+  if unlimited.value.worst <= limit { return :found(unlimited) }
 
-  list = try @compromises.get(state)
-  nearest = try list.get(count_at_least(list, limit) - 1)
-  if nearest.decision.value.worst <= limit { nearest.decision } else { none }
+  if @compromises.get(state) is some(list)
+      and list.get(count_at_least(list, limit) - 1) is some(nearest)
+      and nearest.decision.value.worst <= limit {
+    return :found(nearest.decision)
+  }
+
+  :needs_search(limit)
 }
 
-// Keeps a decision for a budget that `recall` had none for.
+// Keeps a decision from a search that `recall` asked for.
 internal fn Memo.remember(edit self, state: State, budget: Int?, take decision: Decision) {
   claim every game: Game {
     if (old self).is_sound(game) and is_best(game, old decision, state, budget) { @is_sound(game) }

@@ -10,7 +10,7 @@ fn Search.tree_from(self, state: State, budget: Int?, edit trail: Trail) -> Tree
     if @junctions.atlas.is_of(trip) { has_direct_drives(trip.roads, result) }
   }
 
-  decision = @memo.recall(state, budget) else panic("a state that's chosen has been searched")
+  :found(decision) = @memo.recall(state, budget) else panic("a chosen state has been searched")
   match decision.choice {
     :give_up => Tree { then: :give_up }
     :finish => {

@@ -150,18 +150,15 @@ fn Search.value_within(edit self, state: State, budget: Int?) -> Value {
     @game().is_unbeatable(result.price(), state.at, state.known, budget)
   }
 
-  if @memo.recall(state, budget) is some(decision) { return decision.value }
-
-  // A state is first searched with no limit, since that answer serves every budget that it fits.
-  if budget is not none and not @memo.has(state) {
-    _ = @value_within(state, none)
-    return @value_within(state, budget)
+  next_budget = match @memo.recall(state, budget) {
+    :found(decision) => return decision.value
+    :needs_search(next) => next
   }
 
   @count_states(1)
-  decision = @decide(state, budget)
-  @memo.remember(state, budget, decision)
-  decision.value
+  decision = @decide(state, next_budget)
+  @memo.remember(state, next_budget, decision)
+  if next_budget == budget { decision.value } else { @value_within(state, budget) }
 }
 
 internal fn Search.count_states(edit self, count: Size) fails TooManyStates {
