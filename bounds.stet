@@ -22,6 +22,6 @@ fn Search.sure_costs(self, known: [Status]) -> List<Int> {
 
 // Returns what it costs from each junction to arrive by these links, or to give up if that's less.
 fn Search.costs_to_end(self, can_use: fn(Link) -> Bool) -> List<Int> {
-  ways = @junctions.ways(destination, :to_origin, can_use)
+  ways = cheapest_ways(@junctions, destination, :to_origin, can_use)
   ways.map(way => min(way?.cost else @penalty, @penalty))
 }

@@ -97,104 +97,6 @@ internal fn Junctions.of(trip: Trip) -> Junctions {
   Junctions { all, links, routes, risks, atlas }
 }
 
-// The cheapest way between a junction and the origin of a search, by its cost and the link at the
-// junction's end of it. The origin has no link.
-internal data Way { cost: Int, link: Size? }
-
-internal type Direction = from_origin | to_origin
-
-// The link's ends, with the one that a search from the origin reaches first.
-internal spec fn Link.ends(self, direction: Direction) -> (Int, Int) {
-  if direction == :from_origin { (@from, @to) } else { (@to, @from) }
-}
-
-// There's a way to the junction, and it costs no more than the limit.
-internal spec fn is_within(ways: [Way?], at: Int, limit: Int) -> Bool {
-  0 <= at < ways.size and ways[at] is some(way) and way.cost <= limit
-}
-
-// Taking this link wouldn't improve on any of the ways.
-internal spec fn is_no_shortcut(link: Link, direction: Direction, ways: [Way?]) -> Bool {
-  (near, far) = link.ends(direction)
-  if near < ways.size and ways[near] is some(way) { is_within(ways, far, way.cost + link.cost) }
-}
-
-// The junction's way has changed since its links were last tried.
-spec fn is_waiting(queue: [(Int, Size)], ways: [Way?], at: Int) -> Bool {
-  0 <= at < ways.size
-    and ways[at] is some(way)
-    and any entry in queue { entry.0 == way.cost and entry.1 == at }
-}
-
-// Returns the cheapest way for each junction that has one, by Dijkstra's algorithm. `graph.Search`
-// won't do here, since a link can cost more than a u32.
-internal fn Junctions.ways(
-  self,
-  origin: Size,
-  direction: Direction,
-  can_use: fn(Link) -> Bool,
-) -> List<Way?> {
-  // No route is cheaper than the way that's found.
-  claim result.size == @all.size and is_within(result, origin, 0)
-  claim every link in @links {
-    if can_use(link) returns true { is_no_shortcut(link, direction, result) }
-  }
-
-  var ways = List<Way?>.filled(@all.size, none), queue = Heap<(Int, Size)>()
-  ways[origin] = Way { cost: 0, link: none }
-  queue.push((0, origin), is_cheaper)
-
-  is_forward = direction == :from_origin
-  while queue.pop(is_cheaper) is some((cost, at)) {
-    invariant every link in @links {
-      if can_use(link) returns true {
-        is_no_shortcut(link, direction, ways)
-          or is_waiting(queue.items(), ways, link.ends(direction).0)
-      }
-    }
-
-    if ways[at]?.cost != cost { continue }
-    indexes = if is_forward { @all[at].exits[..] } else { @all[at].entries[..] }
-    for done, index in indexes {
-      invariant ways[at] is some(way) and way.cost == cost
-      invariant every other, link in @links {
-        if can_use(link) returns true {
-          is_no_shortcut(link, direction, ways)
-            or is_waiting(queue.items(), ways, link.ends(direction).0)
-            or (link.ends(direction).0 == at and indexes[done..].has(other))
-        }
-      }
-
-      link = @links[index]
-      next = if is_forward { link.to } else { link.from }
-      total = cost + link.cost
-      if ways[next] is some(way) and way.cost <= total { continue }
-      if not can_use(link) { continue }
-      ways[next] = Way { cost: total, link: index }
-      queue.push((total, next), is_cheaper)
-    }
-  }
-
-  ways
-}
-
-// Returns the roads that lead to a junction, given the ways from an origin.
-internal fn Junctions.route_to(self, to: Size, ways: [Way?]) -> List<Int> {
-  var links = List<Size>(), at = to
-  loop {
-    way = ways[at] else panic("a junction that's driven to has a way")
-    index = way.link else break
-    links.push(index)
-    at = @links[index].from
-  }
-
-  var roads = List<Int>()
-  for index in reverse links { @routes.write(@links[index].route, edit roads) }
-  roads
-}
-
-fn is_cheaper(a: (Int, Size), b: (Int, Size)) -> Bool { a.0 < b.0 }
-
 // Returns the links over roads that never close.
 fn sure_links(trip: Trip, atlas: Atlas, edit routes: Routes) -> List<Link> {
   claim every link in result { link.risk is none }

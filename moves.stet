@@ -115,7 +115,7 @@ fn Search.open_ways(self, state: State) -> List<Way?> {
   proved require state.known.size == @closures.size
   claim is_within(result, state.at, 0) and @game().are_open_ways(result, state.known)
 
-  @junctions.ways(state.at, :from_origin, link => status_of(link, state.known) == :open)
+  cheapest_ways(@junctions, state.at, :from_origin, link => status_of(link, state.known) == :open)
 }
 
 // The same, but no way goes on from a junction that has something to see, since stopping there to
@@ -126,7 +126,7 @@ fn Search.ways_to_stops(self, state: State) -> List<Way?> {
   claim is_within(result, state.at, 0) and @game().are_ways_to_stops(result, state.known)
 
   is_stop = List.filled_by(@junctions.all.size, at => @has_unseen(at, state.known))
-  @junctions.ways(state.at, :from_origin, link => {
+  cheapest_ways(@junctions, state.at, :from_origin, link => {
     status_of(link, state.known) == :open and not is_stop[link.from]
   })
 }

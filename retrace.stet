@@ -23,7 +23,7 @@ fn Search.tree_from(self, state: State, budget: Int?, edit trail: Trail) -> Tree
       way = ways[to] else panic("a junction that's driven to has a way")
       stop = State { at: to, known: copy state.known }
       var tree = @tree_from(stop, after(budget, way.cost), edit trail)
-      tree.route = @junctions.route_to(to, ways) + tree.route
+      tree.route = route_to(@junctions, to, ways) + tree.route
       trail.straighten(@junctions.atlas, state.at, edit tree.route)
       tree
     }
@@ -39,7 +39,7 @@ fn Search.tree_from(self, state: State, budget: Int?, edit trail: Trail) -> Tree
 fn Search.finish_from(self, state: State) -> Tree {
   proved require state.known.size == @closures.size
 
-  Tree { route: @junctions.route_to(destination, @open_ways(state)), then: :arrive }
+  Tree { route: route_to(@junctions, destination, @open_ways(state)), then: :arrive }
 }
 
 // A look that changes nothing is left out.

@@ -13,7 +13,7 @@ import ./atlas { destination }
 import ./days { is_lower_bound }
 import ./fraction { Fraction, divide_exactly, reduced }
 import ./imitation { Imitation, no_tree_is_better, no_tree_is_within }
-import ./junctions { Junctions, Link, Way, is_within }
+import ./junctions { Junctions, Link }
 import ./memo { Decision, Memo, Value }
 import ./rules { dearest_cost, fits, has_direct_drives, is_well_formed }
 import ./state { State, Status }
@@ -24,6 +24,7 @@ import ./strategy {
 import ./trail { Trail }
 import ./tree { Look, Tree }
 import ./trip { Chance, Trip }
+import ./ways { Way, cheapest_ways, is_within, route_to }
 
 // The search needed more states than the caller allowed.
 pub data TooManyStates { max_states: Size }

@@ -3,10 +3,11 @@
 
 import ./atlas { destination }
 import ./days { cases_of, day_count, seeing_shares_days, seeing_splits_days }
-import ./junctions { Link, Way, is_no_shortcut, is_within }
+import ./junctions { Link }
 import ./rules { fits }
 import ./state { Status }
 import ./trip { Chance }
+import ./ways { Way, is_no_shortcut, is_within }
 
 // All that a strategy's price depends on. There's a closure for each risk.
 internal spec data Game { links: [Link], closures: [Chance], penalty: Int, scale: Int }
