@@ -7,8 +7,9 @@ import ./days {
   status_seen, total_cost,
 }
 import ./fraction { Ratio, same_value }
-import ./junctions { Junctions, Link }
+import ./junctions { Junctions }
 import ./legs { Leg, covers_legs, leg_end }
+import ./link { Link }
 import ./rules {
   dearest_cost, end_of, far_end, fits, is_in_doubt, is_sure, is_well_formed, route_cost,
   seen_closed, seen_open,

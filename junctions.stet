@@ -1,21 +1,13 @@
 // Shrinks a road map to the few places where something can be learned or decided, so that the
 // search takes the same time however many ordinary roads there are.
 
-import graph
 import ./atlas { Atlas, Ends, destination }
-import ./legs {
-  Leg, are_cheapest, covers_legs, covers_risks, exit_node, has_edges, has_sure_link, is_relaxed,
-  leg_end, leg_is_no_shortcut,
-}
-import ./routes { Route, Routes }
-import ./rules { is_in_doubt, route_cost }
+import ./legs { covers_legs, covers_risks }
+import ./link { Link }
+import ./routes { Routes }
+import ./rules { is_in_doubt }
+import ./sure_links { sure_links }
 import ./trip { Road, Trip }
-
-// A way from one junction to another that passes through none. It's either one uncertain road,
-// whose index in `Junctions.risks` is `risk`, or the cheapest route over roads that never close.
-// Its roads are in `Junctions.routes`.
-internal data Link { from: Size, to: Size, cost: Int, route: Route, risk: Size? = none }
-  where cost >= 0
 
 // The links that begin and end at a junction, as indexes in `Junctions.links`.
 internal data Junction { exits: List<Size> = [], entries: List<Size> = [] }
@@ -95,87 +87,4 @@ internal fn Junctions.of(trip: Trip) -> Junctions {
   }
 
   Junctions { all, links, routes, risks, atlas }
-}
-
-// Returns the links over roads that never close.
-fn sure_links(trip: Trip, atlas: Atlas, edit routes: Routes) -> List<Link> {
-  claim every link in result { link.risk is none }
-  claim every from in destination + 1..atlas.junction_count {
-    covers_legs(trip, atlas, result, from)
-  }
-
-  junction_count = atlas.junction_count
-  var edges = List<(Int, Int)>(), road_of_edge = List<Int>()
-  for number, road in trip.roads {
-    invariant edges.size == road_of_edge.size
-    invariant has_edges(trip.roads[..number], atlas, edges, road_of_edge)
-
-    if not road.is_always_open() { continue }
-    Ends { from, to } = atlas.ends[number] else continue
-    edges.push((from, to))
-    road_of_edge.push(number)
-    if road.is_one_way { continue }
-    edges.push((to, from))
-    road_of_edge.push(number)
-  }
-
-  // The roads out of a junction leave from a second node, so that no path can pass through it.
-  first_exit = atlas.node_count
-  spec plain_edges = edges
-  for edit edge in edges {
-    if edge.0 < junction_count { edge.0 += first_exit }
-  }
-
-  prove every index, edge in plain_edges {
-    edges[index].0 == exit_node(atlas, edge.0) and edges[index].1 == edge.1
-  }
-
-  network = graph.Network.from_edges(first_exit + junction_count, edges)
-    else panic("a map has fewer than 2^29 roads")
-  costs = road_of_edge.map(number => trip.roads[number].cost)
-
-  var links = List<Link>()
-  for from in destination + 1..junction_count {
-    // Adding this junction's links keeps those of the earlier ones.
-    invariant every earlier in destination + 1..from { covers_legs(trip, atlas, links, earlier) }
-
-    paths = network.shortest_paths([first_exit + from], costs)
-    spec found = range_list(0, first_exit + junction_count).map(node => paths.cost(node))
-    prove every index, edge in edges {
-      is_relaxed(found, edge.0, edge.1, costs[index], trip.penalty)
-    }
-
-    prove are_cheapest(trip, atlas, found)
-
-    var added = Map<Size, Route>()
-    spec before = links
-    for to in 0..junction_count {
-      invariant before.is_prefix_of(links)
-      invariant every earlier in 0..to {
-        if earlier != from and found[earlier] is some(cost) {
-          has_sure_link(links, from, earlier, cost)
-        }
-      }
-
-      if to == from { continue }
-      cost = paths.cost(to) else continue
-      route = routes.add_path(paths, to, road_of_edge, edit added)
-      links.push(Link { from, to, cost, route })
-    }
-
-    prove every leg: Leg {
-      cost = route_cost(trip.roads, leg.route)
-      if leg.start == from
-          and cost <= trip.penalty
-          and leg_end(trip.roads, atlas, leg.start, leg.route) is some(to)
-          and to < junction_count
-          and to != from {
-        has_sure_link(links, from, to, cost)
-      }
-    } by {
-      leg_is_no_shortcut(trip, atlas, found, leg.start, leg.route)
-    }
-  }
-
-  links
 }

@@ -1,7 +1,7 @@
 // Says what it means for the links between junctions to leave out nothing that the roads allow.
 
 import ./atlas { Atlas, destination }
-import ./junctions { Link }
+import ./link { Link }
 import ./rules { is_sure, route_cost }
 import ./trip { Road, Trip }
 
@@ -76,80 +76,5 @@ internal spec fn covers_risks(roads: [Road], atlas: Atlas, links: [Link], risks:
       covers_risk(links, risks, number, road.cost, ends.from, ends.to)
         and (road.is_one_way or covers_risk(links, risks, number, road.cost, ends.to, ends.from))
     }
-  }
-}
-
-// A path leaves a junction from a second node, so that none can pass through it.
-internal spec fn exit_node(atlas: Atlas, node: Int) -> Int {
-  if node < atlas.junction_count { node + atlas.node_count } else { node }
-}
-
-internal spec fn has_edge(
-  edges: [(Int, Int)],
-  road_of_edge: [Int],
-  number: Int,
-  from: Int,
-  to: Int,
-) -> Bool {
-  any index, edge in edges {
-    edge.0 == from and edge.1 == to and road_of_edge.get(index) == number
-  }
-}
-
-// Each sure road that isn't left out has an edge for each way that it can be driven.
-internal spec fn has_edges(
-  roads: [Road],
-  atlas: Atlas,
-  edges: [(Int, Int)],
-  road_of_edge: [Int],
-) -> Bool {
-  every number, road in roads {
-    if road.closure.times == 0 and atlas.ends_of(number) is some(ends) {
-      has_edge(edges, road_of_edge, number, ends.from, ends.to)
-        and (road.is_one_way or has_edge(edges, road_of_edge, number, ends.to, ends.from))
-    }
-  }
-}
-
-internal spec fn reaches(costs: [Int?], node: Int, limit: Int) -> Bool {
-  0 <= node < costs.size and costs[node] is some(cost) and cost <= limit
-}
-
-// No sure road is a shortcut to these costs, which are from one node to each of the others.
-internal spec fn are_cheapest(trip: Trip, atlas: Atlas, costs: [Int?]) -> Bool {
-  every number, road in trip.roads {
-    if road.closure.times == 0 and atlas.ends_of(number) is some(ends) {
-      is_relaxed(costs, exit_node(atlas, ends.from), ends.to, road.cost, trip.penalty)
-        and (road.is_one_way
-          or is_relaxed(costs, exit_node(atlas, ends.to), ends.from, road.cost, trip.penalty))
-    }
-  }
-}
-
-internal spec fn is_relaxed(costs: [Int?], from: Int, to: Int, step: Int, limit: Int) -> Bool {
-  if 0 <= from < costs.size and costs[from] is some(cost) and cost <= limit {
-    reaches(costs, to, cost + step)
-  }
-}
-
-// Then no leg is a shortcut either.
-internal proof fn leg_is_no_shortcut(
-  trip: Trip,
-  atlas: Atlas,
-  costs: [Int?],
-  start: Int,
-  route: [Int],
-) {
-  require are_cheapest(trip, atlas, costs), reaches(costs, exit_node(atlas, start), 0)
-
-  spec cost = route_cost(trip.roads, route)
-  claim if route.size > 0
-      and cost <= trip.penalty
-      and leg_end(trip.roads, atlas, start, route) is some(to) {
-    reaches(costs, to, cost)
-  }
-
-  if route.size > 1 {
-    leg_is_no_shortcut(trip, atlas, costs, start, route[..route.size - 1])
   }
 }

@@ -13,7 +13,8 @@ import ./atlas { destination }
 import ./days { is_lower_bound }
 import ./fraction { Fraction, divide_exactly, reduced }
 import ./imitation { Imitation, no_tree_is_better, no_tree_is_within }
-import ./junctions { Junctions, Link }
+import ./junctions { Junctions }
+import ./link { Link }
 import ./memo { Decision, Memo, Value }
 import ./rules { dearest_cost, fits, has_direct_drives, is_well_formed }
 import ./state { State, Status }

@@ -3,7 +3,7 @@
 
 import ./atlas { destination }
 import ./days { cases_of, day_count, seeing_shares_days, seeing_splits_days }
-import ./junctions { Link }
+import ./link { Link }
 import ./rules { fits }
 import ./state { Status }
 import ./trip { Chance }

@@ -1,7 +1,8 @@
 // Finds the cheapest ways between a junction and the others, by the links that a traveler may use.
 // The search does this several times for each state.
 
-import ./junctions { Junctions, Link }
+import ./junctions { Junctions }
+import ./link { Link }
 
 // The cheapest way between a junction and the origin of a search, by its cost and the link at the
 // junction's end of it. The origin has no link.
