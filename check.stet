@@ -3,7 +3,7 @@
 import ./days { branch_total, days_with, look_splits_days, total_cost }
 import ./fraction { Fraction, Ratio, product_keeps_value }
 import ./rules {
-  agrees, are_independent, can_happen, chance_of, cost_of, dearest_cost, end_of, ending_of,
+  agrees, are_independent, chance_of, closes_no_sure_road, cost_of, dearest_cost, end_of, ending_of,
   is_chance_of, is_safe, is_sure, is_well_formed, route_cost,
 }
 import ./tree { Branch, Sighting, Tree }
@@ -49,7 +49,7 @@ fn branches_from(
   claim succeeds == is_well_formed(trip, tree, start, seen)
   claim if succeeds {
     every closed: SpecSet<Int> {
-      if can_happen(trip.roads, closed) and agrees(seen, closed) {
+      if closes_no_sure_road(trip.roads, closed) and agrees(seen, closed) {
         is_safe(trip, tree, start, closed)
       }
     }

@@ -8,7 +8,7 @@ import ./fraction {
 }
 import ./rules {
   are_independent, chance_of, dearest_cost, is_chance_of, route_cost, seen_closed, seen_open,
-  total_chance, weighted_sum,
+  times_of, total_chance, weighted_sum,
 }
 import ./state { Status }
 import ./tree { Branch, Sighting, Tree }
@@ -16,11 +16,7 @@ import ./trip { Chance, Road, Trip }
 
 // How many of a road's cases fit its status.
 internal spec fn cases_of(closure: Chance, status: Status) -> Int {
-  match status {
-    :unseen => closure.out_of
-    :open => closure.out_of - closure.times
-    :closed => closure.times
-  }
+  if status == :unseen { closure.out_of } else { times_of(closure, status == :closed) }
 }
 
 // How many days fit what's known, which has a status for each of the closures.

@@ -41,8 +41,13 @@ spec fn can_be_followed(trip: Trip, tree: Tree, start: Str, seen: [Sighting]) ->
   if any number in tree.route { not is_sure(trip.roads, number, seen) } { return false }
 
   road = trip.roads.get(look.road) else return false
-  if times_of(road, true) == 0 { return can_be_followed(trip, look.if_open, here, seen) }
-  if times_of(road, false) == 0 { return can_be_followed(trip, look.if_closed, here, seen) }
+  if times_of(road.closure, is_closed: true) == 0 {
+    return can_be_followed(trip, look.if_open, here, seen)
+  }
+
+  if times_of(road.closure, is_closed: false) == 0 {
+    return can_be_followed(trip, look.if_closed, here, seen)
+  }
 
   far_end(trip.roads, look.road, here) is not none
     and is_in_doubt(trip.roads, look.road, seen)
@@ -89,9 +94,9 @@ proof fn stays_followable(
   end_ignores_chances(before, after, tree.route, start)
   if tree.then is :look(look) and end_of(before.roads, tree.route, start) is some(here) {
     (open, shut) = ([seen_open(look)], [seen_closed(look)])
-    if times_of(after.roads[look.road], true) == 0 {
+    if times_of(after.roads[look.road].closure, is_closed: true) == 0 {
       stays_followable(before, after, road, look.if_open, here, seen + open, known)
-    } else if times_of(after.roads[look.road], false) == 0 {
+    } else if times_of(after.roads[look.road].closure, is_closed: false) == 0 {
       stays_followable(before, after, road, look.if_closed, here, seen + shut, known)
     } else {
       stays_followable(before, after, road, look.if_open, here, seen + open, known + open)
@@ -212,8 +217,10 @@ spec fn is_joined(whole: Tree, route: [Int], rest: Tree) -> Bool {
 proof fn look_can_go(trip: Trip, tree: Tree, rest: Tree) {
   require tree.then is :look(look)
     and trip.roads.get(look.road) is some(road)
-    and (times_of(road, false) == 0 or is_safe_in_place_of(trip, rest, look.if_open))
-    and (times_of(road, true) == 0 or is_safe_in_place_of(trip, rest, look.if_closed))
+    and (times_of(road.closure, is_closed: false) == 0
+      or is_safe_in_place_of(trip, rest, look.if_open))
+    and (times_of(road.closure, is_closed: true) == 0
+      or is_safe_in_place_of(trip, rest, look.if_closed))
   claim every new: Tree {
     if is_joined(new, tree.route, rest) { is_safe_in_place_of(trip, new, tree) }
   }

@@ -33,7 +33,7 @@ pub fn Plan.follow(self, closed: Set<Int>) -> Journey fails ImpossibleClosure {
   // A road that's always closed isn't driven, even if the caller didn't list it.
   claim if succeeds {
     every number in result.route {
-      @trip.roads.get(number) is some(road) and times_of(road, false) > 0
+      @trip.roads.get(number) is some(road) and times_of(road.closure, is_closed: false) > 0
     }
   }
 
@@ -97,7 +97,7 @@ proof fn drives_what_can_be_open(
   require is_well_formed(trip, tree, start, seen)
   require every sighting in seen { is_in_doubt(trip.roads, sighting.road, []) }
   claim every number in route_of(tree, closed) {
-    trip.roads.get(number) is some(road) and times_of(road, false) > 0
+    trip.roads.get(number) is some(road) and times_of(road.closure, is_closed: false) > 0
   }
 
   if tree.then is :look(look) and end_of(trip.roads, tree.route, start) is some(here) {

@@ -8,7 +8,7 @@ import ./fraction {
   Fraction, Ratio, is_less, product_keeps_value, ratio_product, same_value, sum_keeps_value,
 }
 import ./rules {
-  agrees, are_independent, can_happen, cost_of, dearest_cost, end_of, ending_of, far_end,
+  agrees, are_independent, closes_no_sure_road, cost_of, dearest_cost, end_of, ending_of, far_end,
   has_a_chance, is_chance_of, is_in_doubt, is_safe, is_sure, is_well_formed, route_cost, route_of,
   seen_closed, seen_open, surrender_chance, times_of, total_chance, weighted_sum,
 }
@@ -26,7 +26,7 @@ pub type Plan {
   // Whichever roads are closed, the traveler sees a road before acting on it, drives no closed
   // road, and arrives or gives up.
   claim every closed: SpecSet<Int> {
-    if can_happen(@trip.roads, closed) { is_safe(@trip, @tree, @trip.start, closed) }
+    if closes_no_sure_road(@trip.roads, closed) { is_safe(@trip, @tree, @trip.start, closed) }
   }
   claim is_well_formed(@trip, @tree, @trip.start, [])
 

@@ -3,25 +3,25 @@
 
 import ./fraction { Fraction, Ratio, ratio_product, ratio_sum, same_value }
 import ./tree { Branch, Ending, Look, Sighting, Tree }
-import ./trip { Road, Trip }
+import ./trip { Chance, Road, Trip }
 
-// No road is closed that has no chance of it.
-internal spec fn can_happen(roads: [Road], closed: SpecSet<Int>) -> Bool {
+// No road is closed that has no chance of it. That's all that safety needs to assume of a day.
+internal spec fn closes_no_sure_road(roads: [Road], closed: SpecSet<Int>) -> Bool {
   every number in 0..roads.size {
     if closed.has(number) { roads[number].closure.times > 0 }
   }
 }
 
-// The chance of just this combination isn't 0. Unlike `can_happen`, it has to close the roads that
-// are always closed, and it can't name a road that doesn't exist.
+// The chance of just this combination isn't 0. So it closes no sure road, but it also closes every
+// road that's always closed, and names no road that doesn't exist.
 internal spec fn has_a_chance(roads: [Road], closed: SpecSet<Int>) -> Bool {
   (every number in closed.keys() { 0 <= number < roads.size })
-    and every number, road in roads { times_of(road, closed.has(number)) > 0 }
+    and every number, road in roads { times_of(road.closure, closed.has(number)) > 0 }
 }
 
-// How many times the road is closed, or else open, out of its chance's `out_of`.
-internal spec fn times_of(road: Road, is_closed: Bool) -> Int {
-  if is_closed { road.closure.times } else { road.closure.out_of - road.closure.times }
+// How many times a road is closed, or else open, out of its chance's `out_of`.
+internal spec fn times_of(closure: Chance, is_closed: Bool) -> Int {
+  if is_closed { closure.times } else { closure.out_of - closure.times }
 }
 
 internal spec fn agrees(sightings: [Sighting], closed: SpecSet<Int>) -> Bool {
@@ -171,9 +171,8 @@ internal spec fn are_independent(roads: [Road], sightings: [Sighting]) -> Bool {
 internal spec fn chance_of(roads: [Road], sightings: [Sighting]) -> Ratio {
   last = sightings.last() else return Ratio { top: 1, bottom: 1 }
   closure = roads.get(last.road)?.closure else return Ratio { top: 0, bottom: 1 }
-  times = if last.is_closed { closure.times } else { closure.out_of - closure.times }
   earlier = chance_of(roads, sightings[..sightings.size - 1])
-  ratio_product(earlier, Ratio { top: times, bottom: closure.out_of })
+  ratio_product(earlier, Ratio { top: times_of(closure, last.is_closed), bottom: closure.out_of })
 }
 
 internal spec fn is_chance_of(roads: [Road], sightings: [Sighting], chance: Fraction) -> Bool {
