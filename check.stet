@@ -151,12 +151,6 @@ fn is_known_open(roads: [Road], number: Int, seen: [Sighting]) -> Bool {
   roads[number].is_always_open() or seen.has(Sighting { road: number, is_closed: false })
 }
 
-internal fn add_costs(roads: [Road], route: [Int]) -> Int {
-  claim result == route_cost(roads, route)
-
-  route.sum(number => Int(roads[number].cost))
-}
-
 // Given the chance of what has been seen, returns the chance of seeing `next` too.
 fn chance_with(roads: [Road], seen: [Sighting], chance: Fraction, next: Sighting) -> Fraction {
   proved require is_chance_of(roads, seen, chance), are_independent(roads, seen + [next])

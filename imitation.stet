@@ -10,6 +10,7 @@ import ./fraction { Ratio, same_value }
 import ./junctions { Junctions }
 import ./legs { Leg, covers_legs, leg_end }
 import ./link { Link }
+import ./route_lemmas { route_begins }
 import ./rules {
   dearest_cost, end_of, far_end, fits, is_in_doubt, is_sure, is_well_formed, route_cost,
   seen_closed, seen_open,
@@ -397,16 +398,6 @@ proof fn rescale(a: Int, b: Int, a_days: Int, b_days: Int, all_a_days: Int, all_
   require a * b_days <= b * a_days, a_days * all_b_days == b_days * all_a_days
   require a_days > 0, all_a_days >= 0
   claim a * all_b_days <= b * all_a_days
-}
-
-// If a route joins up, so does its beginning.
-proof fn route_begins(roads: [Road], route: [Int], start: Str, size: Int) {
-  require 0 <= size <= route.size
-  claim if end_of(roads, route, start) is not none {
-    end_of(roads, route[..size], start) is not none
-  }
-
-  if size < route.size { route_begins(roads, route[..route.size - 1], start, size) }
 }
 
 // The imitation has yet to pay for the leg, and the tree has already paid for part of its route.

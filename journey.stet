@@ -87,6 +87,12 @@ fn walk(trip: Trip, tree: Tree, closed: Set<Int>) -> Journey {
   Journey { route: tree.route + rest.route, cost, ending: rest.ending }
 }
 
+fn add_costs(roads: [Road], route: [Int]) -> Int {
+  claim result == route_cost(roads, route)
+
+  route.sum(number => Int(roads[number].cost))
+}
+
 proof fn drives_what_can_be_open(
   trip: Trip,
   tree: Tree,
@@ -104,12 +110,4 @@ proof fn drives_what_can_be_open(
     drives_what_can_be_open(trip, look.if_open, here, seen + [seen_open(look)], closed)
     drives_what_can_be_open(trip, look.if_closed, here, seen + [seen_closed(look)], closed)
   }
-}
-
-proof fn routes_join(roads: [Road], first: [Int], second: [Int], start: Str) {
-  claim if end_of(roads, first, start) is some(here) {
-    end_of(roads, first + second, start) == end_of(roads, second, here)
-  }
-
-  if not second.is_empty() { routes_join(roads, first, second[..second.size - 1], start) }
 }

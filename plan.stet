@@ -2,11 +2,12 @@
 
 part forecast, forecast_lemmas, journey, outline
 
-import ./check { Flaw, add_costs, branches_of }
+import ./check { Flaw, branches_of }
 import ./days { chances_add_as_days, costs_add_as_days, per_day, total_cost }
 import ./fraction {
   Fraction, Ratio, is_less, product_keeps_value, ratio_product, same_value, sum_keeps_value,
 }
+import ./route_lemmas { routes_join }
 import ./rules {
   agrees, are_independent, closes_no_sure_road, cost_of, dearest_cost, end_of, ending_of, far_end,
   has_a_chance, is_chance_of, is_in_doubt, is_safe, is_sure, is_well_formed, route_cost, route_of,
