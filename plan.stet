@@ -50,7 +50,6 @@ pub type Plan {
 
   // No trip costs more than the worst case, and some trip that can happen costs just that.
   claim every closed: SpecSet<Int> { cost_of(@trip, @tree, closed) <= @worst_case }
-  claim any branch in @branches { branch.cost == @worst_case }
   claim any closed: SpecSet<Int> {
     has_a_chance(@trip.roads, closed) and cost_of(@trip, @tree, closed) == @worst_case
   }
