@@ -64,27 +64,9 @@ pub fn Plan.with_forecast(self, road: Int, closure: Chance) -> Plan
   changed.closure = closure
 
   tree = without_needless_looks(trip, @tree)
-  proof dearest_cost_ignores_chances(@trip, trip, @tree)
-  proof looks_stay_in_doubt(@trip, trip, @tree, @trip.start, [])
-  prove trip.roads == with_chance(@trip.roads, road, closure)
-  proof stays_followable(@trip, trip, road, @tree, @trip.start, [], [])
-  proof drive_can_meet_closure(
-    @trip,
-    trip,
-    road,
-    @tree,
-    @trip.start,
-    [],
-    day_with(trip.roads, []).with_key(road),
-  )
-  prove every closed: SpecSet<Int> {
-    if is_safe(trip, tree, trip.start, closed) {
-      every number in route_of(tree, closed) { not closed.has(number) }
-    }
-  } by {
-    avoids_closed_roads(trip, tree, trip.start, closed)
-  }
+  proof update_is_sound(@trip, trip, road, closure, @tree, tree)
 
+  // Checking the tree prices it by the new chance, and finds any drive that's no longer safe.
   Plan.from_tree(trip, tree) catch flaw {
     if flaw == :may_be_closed(road) { fail DrivenWithoutLooking { road } }
     panic("an update made an unsafe tree: {flaw}")

@@ -3,6 +3,46 @@
 
 part of plan
 
+// All that `with_forecast` needs to know, when `new` is `tree` without its needless looks.
+proof fn update_is_sound(
+  before: Trip,
+  after: Trip,
+  road: Int,
+  closure: Chance,
+  tree: Tree,
+  new: Tree,
+) {
+  require differs_only_at(before, after, road), after.roads[road].closure == closure
+  require is_well_formed(before, tree, before.start, []), is_safe_in_place_of(after, new, tree)
+
+  claim after.roads == with_chance(before.roads, road, closure)
+
+  // The old tree's worst case stands, and so do its looks if the road is still in doubt.
+  claim dearest_cost(after, tree) == dearest_cost(before, tree)
+  claim if 0 < closure.times < closure.out_of { looks_are_in_doubt(after, tree) }
+
+  // The new tree is refused only if the old one could now meet a closure,
+  claim is_well_formed(after, new, after.start, [])
+    or any closed: SpecSet<Int> { meets_closure(after.roads, tree, road, closed) }
+
+  // and if it's accepted, it meets none.
+  claim every closed: SpecSet<Int> {
+    if is_safe(after, new, after.start, closed) {
+      every number in route_of(new, closed) { not closed.has(number) }
+    }
+  } by {
+    avoids_closed_roads(after, new, after.start, closed)
+  }
+
+  dearest_cost_ignores_chances(before, after, tree)
+  looks_stay_in_doubt(before, after, tree, before.start, [])
+
+  // Either the tree can still be followed, or it counts on the road, and fails when that's closed.
+  stays_followable(before, after, road, tree, before.start, [], [])
+  closed_day = day_with(after.roads, []).with_key(road)
+  drive_can_meet_closure(before, after, road, tree, before.start, [], closed_day)
+}
+
 spec fn looks_are_in_doubt(trip: Trip, tree: Tree) -> Bool {
   :look(look) = tree.then else return true
   is_in_doubt(trip.roads, look.road, [])
