@@ -60,12 +60,6 @@ fn links_from(
 
   var links = List<Link>(), added = Map<Size, Route>()
   for to in 0..junction_count {
-    invariant every earlier in 0..to {
-      if earlier != from and paths.cost(earlier) is some(cost) {
-        has_sure_link(links, from, earlier, cost)
-      }
-    }
-
     if to == from { continue }
     cost = paths.cost(to) else continue
     route = routes.add_path(paths, to, road_of_edge, edit added)

@@ -24,9 +24,11 @@ internal fn Trail.straighten(edit self, atlas: Atlas, start: Size, edit route: L
   @nodes[0] = start
   @positions[start] = 0
   for at in 0..route.size {
-    // The roads that are kept join the listed nodes, which differ since each has its own position.
+    // The listed nodes differ, since each has its own position,
     invariant kept <= at and kept < @nodes.size and @nodes[kept] == here
     invariant every step in 0..=kept { @positions.get(@nodes[step]) == step }
+
+    // and the roads that are kept join them.
     invariant every step in 0..kept { joins(atlas, route[step], @nodes[step], @nodes[step + 1]) }
 
     ends = atlas.ends[route[at]] else panic("the search drives no road that's left out")
