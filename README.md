@@ -123,68 +123,32 @@ You can read `plan.trip`'s fields and pass it wherever a `Trip` is expected, as 
 | Work out a plan at build time | A `const` for its tree, and `Plan.from_tree` at run time | A `const` for the plan |
 
 ## How large a map can be
-**Side roads are cheap, however many are uncertain.** A road is a *side road* if every route from
-the start to the destination that uses it passes some place twice, even with all roads open and
-two-way, or if no route reaches it. That covers dead ends, a town with one way out, and whatever
-lies beyond the destination. A road is just as cheap if it would be a side road without the roads
-that are always closed. In all three searches, side roads change no prices and add no states, and
-uncertain ones take about the time and memory of sure ones. They stay in the trip under their own
-numbers, so you can still report them closed, update them, or drive them in a hand-written plan.
+**About 10 uncertain roads are comfortable.** More aren't refused, and the plan is still exactly the
+best. But each one can triple the search and double the tree, even if it can't help. Time and memory
+depend on the map's shape, and not on how large the costs or the ceiling are. bench/README.md has
+timings, and the command for each.
 
-Any other uncertain road can triple the search and double the tree, **even if it can't help.** About
-10 are comfortable, and beyond that it depends on the map's shape. These times are from
-bench/main.stet:
-
-| Map | Uncertain roads | Branches | Time | Memory |
-|-|-:|-:|-:|-:|
-| A grid of 500,000 roads | 12 | 12 | 1.1 s | 110 MB |
-| A row of passes | 40 | 81 | 2 ms | 2 MB |
-| A river with 12 bridges, and then a pass | 13 | 25 | 20 s | 980 MB |
-| One pass, and half a million dead ends at the start | 500,000 | 2 | 0.1 s | 120 MB |
-| Seven places, all joined by uncertain roads | 21 | 61,514 | 3.5 s | 420 MB |
-| A line of stages, each with a shortcut | 20 | 1,048,576 | 12 s | 670 MB |
-
-Ordinary roads don't add states, but each branch holds its own copy of the last roads that it
-drives. So 32,768 branches that all end with the same 10,000 roads take 2.5 GB.
-
-The other two requests begin by finding the plan with no ceiling, so they're no quicker than it.
-**A ceiling can be far slower than no ceiling,** and so can the trade-offs. A ceiling rules out the
-good gamble that let the search skip the rest. Take a town behind the start, whose second way out is
-too long to be of use. Its streets aren't side roads, and with 11 of them uncertain, `plan` takes
-0.4 ms, but `plan_within` takes **3 minutes and 2.4 GB** to choose the one sure road. The same goes
-for a town whose second way is one-way, even inward. If you know that such a road is of no use,
-give it a chance of 1.
-
-Time and memory depend on the map's shape, and not on how large the costs or the ceiling are. Here
-the ceiling is one from the middle of the trade-offs:
-
-| Map | Uncertain roads | `plan` | `plan_within` | `trade_offs` | Trade-offs | Their memory |
-|-|-:|-:|-:|-:|-:|-:|
-| A grid of 500,000 roads | 12 | 1.1 s | 1.1 s | 1.1 s | 10 | 120 MB |
-| A row of passes | 40 | 2 ms | 2 ms | 20 ms | 51 | under 15 MB |
-| A river with 9 bridges, and then a pass | 10 | 0.4 s | 0.4 s | 0.4 s | 17 | 32 MB |
-| A river whose banks are webs of roads | 10 | 1.3 s | 3.6 s | 13 s | 109 | 280 MB |
-| A pass, and a town with one way out | 20,001 | 70 ms | 70 ms | 80 ms | 2 | 110 MB |
-| A pass, and a town with two ways out | 10 | 0.3 ms | 7 s | 7 s | 2 | 150 MB |
-| Stages that double in length | 8 | 2 ms | 5 ms | 0.1 s | 175 | under 15 MB |
-| The same, and 200,000 unused roads | 8 | 20 ms | 20 ms | 0.1 s | 175 | 55 MB |
-| Stages that double in length | 10 | 12 ms | 50 ms | 1 s | 726 | 160 MB |
-| The same | 12 | 43 ms | 0.2 s | 27 s | 2,973 | 2.6 GB |
-
-Each trade-off is a whole plan, with its own tree and branches, but they all share one trip. An
-updated plan has its own copy. An update takes about as long as `Plan.from_tree`: 0.1 s for 65,536
-branches, and 2 s for a million.
-
-There's no limit by default. `detours.plan(trip, max_states: 100_000)` fails with `TooManyStates`
-once it has tried that many pairs of a place and what's been seen. That doesn't bound memory by
-itself. Side roads aside, preparing the map grows with the uncertain roads times all the roads, each
-state with the uncertain roads, and the tree with the states times the length of a route. So if
-trips come from strangers, limit both the number of roads and how many are uncertain.
-
-`plan_within` and `trade_offs` take `max_states` too, and it covers the whole call. A state counts
-again each time that it's searched with less of the ceiling left than its best plan needs. In
-`trade_offs`, each branch of every plan but the last also counts as one, so the plans never have
-more branches between them than the limit. `CeilingTooLow` is reported whatever the limit is.
+- **Side roads don't count,** however many are uncertain. A *side road* is one that no route from
+  the start to the destination can use without passing some place twice. For this, all roads count
+  as open and two-way, except those that are always closed. Dead ends, a town with one way out and
+  whatever lies beyond the destination are all side roads. They change no prices and add no states,
+  and you can still report them closed, update them or drive them in a plan of your own.
+- **Sure roads are cheap,** and half a million take about a second. But each branch holds its own
+  copy of the last roads that it drives, so 32,768 branches that end with the same 10,000 roads take
+  2.5 GB. The plans from one request share their trip, while an updated plan has its own copy.
+- **A ceiling can be far slower than no ceiling,** and so can the trade-offs. Take a town with 11
+  uncertain streets, whose second way out is one-way or too long to be of use. Its streets aren't
+  side roads, and a ceiling can turn half a millisecond into 3 minutes and 2.3 GB. If you know that
+  such a way out is useless, give it a chance of 1.
+- **There's no limit by default.** All three searches take one, as in
+  `detours.plan(trip, max_states: 100_000)`, and fail with `TooManyStates` if the whole call needs
+  more. A *state* is a place together with what's been seen. It counts again each time that it's
+  searched with less of the ceiling left than its best plan needs. In `trade_offs`, each branch of
+  every plan but the last also counts as one.
+- **That limit doesn't bound memory by itself.** Side roads aside, preparing the map grows with the
+  uncertain roads times all the roads, each state with the uncertain roads, and the tree with the
+  states times the length of a route. So if trips come from strangers, also limit the number of
+  roads and how many are uncertain.
 
 ## What's proved
 The proofs are about what a call gives back. That it ends, doesn't panic and is quick isn't proved.
