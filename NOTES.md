@@ -19,18 +19,13 @@ None.
 
 ## Other rules
 These are the ones that neither SPEC.md nor README.md gives.
-- A road is seen from any place where it can be entered, so a one-way road only from its entrance.
-- A road stays open or closed for the whole trip, in both directions. Looking at it is free.
-- The traveler may give up anywhere.
+- A road stays open or closed for the whole trip, in both directions.
 - Chances of 0 and 1 are known from the start. Such a road is never looked at, and a case that can't
   happen doesn't count toward the worst case.
-- However many roads are uncertain, a trip isn't refused for that, and its plan is exactly the best.
+- An uncertain side road takes about the time and memory of a sure one.
 - A hand-written plan keeps a look whose two sides are the same, until it's updated.
-- A destination that has roads but can't be reached gets a plan to give up, and isn't an error.
-- Names of places are compared exactly, so "home" isn't "Home".
 - In an outline or a failure's text, a control character or a direction mark in a name is written as
   U+FFFD. Fields such as `UnknownPlace.name` keep the exact name.
 - Twin roads between two places, roads that loop back and roads that cost 0 are all allowed.
-- A penalty is from 0 to 2^62, so that a total always fits in an Int.
 - A ceiling is any whole number, even a negative one.
 - An unknown place is reported before a ceiling that's too low, and both before too many states.
