@@ -282,6 +282,13 @@ proof fn leg_is_imitated(
   )
 
   costs_its_route(trip, tree, seen)
+
+  // The leg is dropped, driven by a link or given up, and each of those costs no more than it did.
+  spec (game, days) = (imitation.game, days_with(trip.roads, seen))
+  spec total = game.total(imitation.end_leg(leg, end, rest, known), known)
+  prove total * days
+    <= driven * game.days(known) * days
+      + (total_cost(trip, tree, seen) - paid * days) * game.days(known)
 }
 
 // If each side of a look at a road that's left out is imitated, the cheaper does for the whole.
